@@ -1,0 +1,19 @@
+# Notes
+
+## Open questions about the spec
+- **May a wrong choice break more than one rule?** If each broke just one, the answer would be the
+  choice with the most common features. So three wrong choices break one rule, three break two and
+  one breaks all three, and the key names each break.
+- **Are the "most common features" counted among the choices, or among the eight visible panels?**
+  The program guards against both.
+- **What does an overlay combine?** The places of the figures, on a three-by-three grid inside each
+  panel. An overlay decides how many figures there are, so it takes the place of the count rule.
+
+## What must always hold
+1. No question has two defensible answers: every known rule that fits the visible panels, along the
+   rows or down the columns, predicts the same missing panel.
+2. Exactly one choice is right, and each of the others breaks a rule that the key states.
+3. Picking the choice with the most common features never singles out the answer.
+4. The key tells the truth about the pictures on its question's sheet.
+5. The question's sheet doesn't give the answer away.
+6. A question that I've handed out never loses its key, or gets another question's key.
