@@ -1,0 +1,68 @@
+// One picture of the square, and the features that a rule can be about.
+
+// No two shapes have the same number of corners, so that number identifies a shape.
+pub table Shape | corners: Value | plural: Str {
+  circle        | 0              | "circles"
+  triangle      | 3              | "triangles"
+  square        | 4              | "squares"
+  pentagon      | 5              | "pentagons"
+  hexagon       | 6              | "hexagons"
+  star          | 10             | "stars"
+  cross         | 12             | "crosses"
+}
+
+pub table Shading | darkness: Value | words: Str {
+  white           | 0               | "white"
+  dotted          | 1               | "dotted"
+  striped         | 2               | "striped"
+  cross_hatched   | 3               | "cross-hatched"
+  black           | 4               | "black"
+}
+
+// A set of a panel's nine places, with one bit for each, in reading order from the lowest bit.
+pub type Places = Int where 0 <= it < 512
+
+// What a panel shows of one feature: a number of corners, a count, a set of places or a darkness.
+pub type Value = Int where 0 <= it < 512
+
+// All of a panel's figures have the same shape and shading.
+pub data Panel { shape: Shape, places: Places, shading: Shading }
+
+pub type Feature = shape | count | places | shading
+
+pub fn Panel.value(self, feature: Feature) -> Value {
+  match feature {
+    :shape => @shape.corners
+    :count => @places.count_ones()
+    :places => @places
+    :shading => @shading.darkness
+  }
+}
+
+pub fn has_place(places: Places, place: Int) -> Bool { (places >> place) & 1 == 1 }
+
+// Where the figures stand when only their count matters: like the pips of a die or a domino.
+pub const pips: [Places; 10] = [
+  0b000_000_000,
+  0b000_010_000,
+  0b100_000_001,
+  0b100_010_001,
+  0b101_000_101,
+  0b101_010_101,
+  0b101_101_101,
+  0b101_111_101,
+  0b111_101_111,
+  0b111_111_111,
+]
+
+// Returns the places after a quarter turn clockwise.
+pub fn turned(places: Places) -> Places {
+  var after = 0
+  for place in 0..9 {
+    row = place / 3
+    column = place % 3
+    if has_place(places, place) { after |= 1 << (column * 3 + 2 - row) }
+  }
+
+  after
+}
