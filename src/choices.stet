@@ -1,0 +1,66 @@
+// The eight answer choices, which are dealt before anything decides which of them is right.
+import random
+import ./panels { Feature, Panel }
+
+pub type ChoiceIndex = Int where 0 <= it < 8
+
+pub fn letter(choice: ChoiceIndex) -> Str { ["A", "B", "C", "D", "E", "F", "G", "H"][choice] }
+
+// How many of the panels match this one in a feature.
+pub spec fn alike(panels: [Panel], panel: Panel, feature: Feature) -> Int {
+  panels.count(other => other.value(feature) == panel.value(feature))
+}
+
+pub type Choices { pub readonly panels: [Panel; 8] }
+  // In every feature, each choice is exactly as common as every other.
+  claim every feature: Feature {
+    every a in @panels, b in @panels { alike(@panels, a, feature) == alike(@panels, b, feature) }
+  }
+  // No two choices are the same.
+  claim every panel in @panels { @panels.count(other => other == panel) == 1 }
+
+fn mixes(one: Panel, other: Panel) -> [Panel; 8] {
+  [
+    one,
+    Panel { ..one, shape: other.shape },
+    Panel { ..one, places: other.places },
+    Panel { ..one, shading: other.shading },
+    Panel { ..other, shape: one.shape },
+    Panel { ..other, places: one.places },
+    Panel { ..other, shading: one.shading },
+    other,
+  ]
+}
+
+// Each of a feature's two values is in half of the mixes.
+proof fn mixes_are_even(one: Panel, other: Panel, panel: Panel, feature: Feature) {
+  require mixes(one, other).has(panel)
+  claim alike(mixes(one, other), panel, feature)
+      == if one.value(feature) == other.value(feature) { 8 } else { 4 } by {
+    cases feature
+  }
+}
+
+proof fn order_is_ignored(before: [Panel], after: [Panel], panel: Panel, feature: Feature) {
+  require is_permutation(after, before)
+  claim alike(after, panel, feature) == alike(before, panel, feature)
+}
+
+// Returns every mix of two panels' shapes, places and shadings, in a random order.
+pub fn Choices.deal(edit rng: random.Rng, one: Panel, other: Panel) -> Choices {
+  require one.shape != other.shape, one.places != other.places, one.shading != other.shading
+
+  var panels = mixes(one, other)
+  rng.shuffle(edit panels)
+  prove every feature: Feature {
+    every panel in panels {
+      alike(panels, panel, feature)
+        == if one.value(feature) == other.value(feature) { 8 } else { 4 }
+    }
+  } by {
+    mixes_are_even(one, other, panel, feature)
+    order_is_ignored(mixes(one, other), panels, panel, feature)
+  }
+
+  Choices { panels }
+}
