@@ -1,0 +1,111 @@
+// A question, and the checks that a draft has to pass to become one.
+import ./choices { ChoiceIndex, Choices }
+import ./panels { Feature, Panel }
+import ./rules { Direction, Pattern, Rule, Visible, applies, obeys }
+
+// `rules` are the ones that the key states.
+pub data Draft { visible: Visible, choices: Choices, rules: [Rule; 3], answer: ChoiceIndex }
+
+pub type Flaw =
+  | ambiguous(Rule)  // This rule fits the visible panels too, and predicts something else.
+  | not_one_right    // The stated rules don't pick out the answer, and only the answer.
+  | gameable         // The answer looks more like the visible panels than any other choice does.
+
+pub type Question {
+  pub readonly visible: Visible,
+  pub readonly choices: Choices,
+  pub readonly rules: [Rule; 3],
+  pub readonly answer: ChoiceIndex,
+}
+  // A known rule that fits the visible panels can't be completed by anything but the answer.
+  claim every rule: Rule, missing: Int {
+    if applies(rule.pattern, rule.feature) and obeys(rule, @visible, missing) {
+      missing == @choices.panels[@answer].value(rule.feature)
+    }
+  }
+  // The answer obeys the stated rules, and no other choice does.
+  claim every choice in 0..8 {
+    obeys_all(@rules, @visible, @choices.panels[choice]) == (choice == @answer)
+  }
+  // Some wrong choice has as many features in common with the visible panels as the answer has.
+  claim any choice in 0..8 {
+    choice != @answer
+      and resemblance(@visible, @choices.panels[choice])
+        >= resemblance(@visible, @choices.panels[@answer])
+  }
+
+spec fn obeys_all(stated: [Rule], visible: Visible, panel: Panel) -> Bool {
+  every rule in stated { obeys(rule, visible, panel.value(rule.feature)) }
+}
+
+// How many times one of the visible panels shares this panel's shape, count or shading.
+fn resemblance(visible: Visible, panel: Panel) -> Int {
+  visible.count(seen => seen.shape == panel.shape)
+    + visible.count(seen => seen.value(:count) == panel.value(:count))
+    + visible.count(seen => seen.shading == panel.shading)
+}
+
+fn is_broken(rule: Rule, visible: Visible, panel: Panel) -> Bool {
+  claim result == not obeys(rule, visible, panel.value(rule.feature))
+
+  rule.predict(visible) != panel.value(rule.feature)
+}
+
+// Returns a known rule that fits the visible panels and doesn't lead to this answer, if there is
+// one.
+fn rival_rule(visible: Visible, answer: Panel) -> Rule? {
+  claim if result is none {
+    every rule: Rule, missing: Int {
+      if applies(rule.pattern, rule.feature) and obeys(rule, visible, missing) {
+        missing == answer.value(rule.feature)
+      }
+    }
+  }
+
+  for feature in Feature.all {
+    for pattern in Pattern.all {
+      for direction in Direction.all {
+        rule = Rule { feature, pattern, direction }
+        if not applies(pattern, feature) { continue }
+        if rule.predict(visible) is some(value) and value != answer.value(feature) { return rule }
+      }
+    }
+  }
+
+  none
+}
+
+// This is the only way to make a Question.
+pub fn Draft.check(self) -> Question {
+  panels = @choices.panels
+  answer = panels[@answer]
+  if rival_rule(@visible, answer) is some(rule) { fail Flaw.ambiguous(rule) }
+
+  for choice, panel in panels {
+    is_right = not @rules.any(rule => is_broken(rule, @visible, panel))
+    if is_right != (choice == @answer) { fail Flaw.not_one_right }
+  }
+
+  to_match = resemblance(@visible, answer)
+  for choice, panel in panels {
+    if choice != @answer and resemblance(@visible, panel) >= to_match {
+      return Question { visible: @visible, choices: @choices, rules: @rules, answer: @answer }
+    }
+  }
+
+  fail Flaw.gameable
+}
+
+pub fn Question.missing_panel(self) -> Panel { @choices.panels[@answer] }
+
+// Returns the stated rules that a choice breaks.
+pub fn Question.broken_by(self, choice: ChoiceIndex) -> List<Rule> {
+  claim result.is_empty() == (choice == @answer)
+  claim every rule: Rule {
+    result.has(rule)
+      == (@rules.has(rule)
+        and not obeys(rule, @visible, @choices.panels[choice].value(rule.feature)))
+  }
+
+  @rules.filter(rule => is_broken(rule, @visible, @choices.panels[choice]))
+}
