@@ -39,6 +39,19 @@ pub fn Panel.value(self, feature: Feature) -> Value {
   }
 }
 
+// Returns this panel with another value of one feature, which has to be a value that can be drawn.
+pub fn Panel.having(self, feature: Feature, value: Value) -> Panel {
+  match feature {
+    :shape => {
+      shape = Shape.all.first_where(each => each.corners == value) else panic("no such shape")
+      Panel { ..self, shape }
+    }
+    :count => Panel { ..self, places: pips[value] }
+    :places => Panel { ..self, places: value }
+    :shading => Panel { ..self, shading: Shading.all[value] }
+  }
+}
+
 pub fn has_place(places: Places, place: Int) -> Bool { (places >> place) & 1 == 1 }
 
 // Where the figures stand when only their count matters: like the pips of a die or a domino.

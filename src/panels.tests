@@ -17,3 +17,8 @@ test "a turn takes the top row to the right side, and the top left to the top ri
 test "four turns bring every figure back" {
   for places in 0..512 { expect turned(turned(turned(turned(places)))) == places }
 }
+
+test "a panel can be given another panel's value of a feature" (panel: Panel, other: Panel) {
+  feature = each(Feature.all)
+  expect panel.having(feature, other.value(feature)).value(feature) == other.value(feature)
+}

@@ -1,0 +1,45 @@
+import arrays
+import ./rules { Direction, Pattern }
+import ./squares { white_circles }
+
+fn expect_leads_to(edit rng: Rng, rule: Rule, end: Value, decoy: Value) -> [Value; 8] {
+  values = invent(edit rng, rule, end, decoy)
+  visible = arrays.map(values, value => white_circles(1).having(rule.feature, value))
+  expect rule.predict(visible) == end
+  values
+}
+
+test "a rule about a number leads to each of its endings, and shows each decoy" {
+  (feature, pattern) = each(
+    (Feature.count, Pattern.sum),
+    (Feature.count, Pattern.difference),
+    (each(Feature.shape, :count, :shading), each(Pattern.same, :one_of_each, :increase, :decrease)),
+  )
+  rule = Rule { feature, pattern, direction: each(Direction.all) }
+  var rng = random.new(1)
+  for end in endings(rule) {
+    decoys = endings(rule).filter(decoy => is_near(feature, end, decoy))
+    expect not decoys.is_empty()
+    for decoy in decoys {
+      expect expect_leads_to(edit rng, rule, end, decoy).has(decoy)
+    }
+  }
+}
+
+test "a rule about places leads to each of its endings, with no empty panel" {
+  pattern = each(Pattern.overlay, :cancel, :common, :erase, :turn)
+  rule = Rule { feature: :places, pattern, direction: each(Direction.all) }
+  ends = endings(rule)
+  var rng = random.new(1)
+  for end in ends {
+    decoy = pick(edit rng, ends.filter(other => is_near(:places, end, other)))
+    expect not expect_leads_to(edit rng, rule, end, decoy).has(0)
+  }
+}
+
+test "the two endings that are offered differ by one figure" (seed: Int) {
+  var rng = random.new(seed)
+  (a, b) =
+    pick_two_endings(edit rng, Rule { feature: :places, pattern: :overlay, direction: :rows })
+  expect (a ^ b).count_ones() == (if a.count_ones() == b.count_ones() { 2 } else { 1 })
+}
