@@ -1,0 +1,54 @@
+// Makes a question for a plan of three rules.
+import random { Rng }
+import ./choices { Choices }
+import ./panels { Panel }
+import ./questions { Draft, Question }
+import ./rules { Rule, Visible }
+import ./tracks
+
+// A rule for the shape, one for the count or the places, and one for the shading.
+pub type Plan = [Rule; 3]
+
+// The three rules of a plan overwrite all of this.
+const blank = Panel { shape: :circle, places: 0, shading: :white }
+
+fn deal_choices(edit rng: Rng, plan: Plan) -> Choices {
+  var one = blank, other = blank
+  for rule in plan {
+    (a, b) = tracks.pick_two_endings(edit rng, rule)
+    one = one.having(rule.feature, a)
+    other = other.having(rule.feature, b)
+  }
+
+  Choices.deal(edit rng, one, other)
+}
+
+fn invent_square(edit rng: Rng, plan: Plan, dealt: Choices, answer: Panel) -> Visible {
+  var visible = [blank; 8]
+  for rule in plan {
+    end = answer.value(rule.feature)
+    wrong = dealt.panels.first_where(panel => panel.value(rule.feature) != end)
+      else panic("the choices offer two values of each feature")
+    values = tracks.invent(edit rng, rule, end, wrong.value(rule.feature))
+    for i, value in values { visible[i] = visible[i].having(rule.feature, value) }
+  }
+
+  visible
+}
+
+// The choices come first, then the answer is drawn from them by lot, and only then is a square made
+// to lead to it. So nothing about the choices says which is right. A discarded draft mustn't deal
+// or draw again, or the answers whose squares are easier to make would turn up more often.
+pub fn make(edit rng: Rng, plan: Plan) -> Question {
+  dealt = deal_choices(edit rng, plan)
+  answer = rng.below(8)
+  loop {
+    visible = invent_square(edit rng, plan, dealt, dealt.panels[answer])
+    return Draft { visible, choices: dealt, rules: plan, answer }.check() catch flaw {
+      match flaw {
+        :ambiguous(_) | :gameable => continue
+        :not_one_right => panic("the square was made to lead to the answer")
+      }
+    }
+  }
+}

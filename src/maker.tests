@@ -1,0 +1,52 @@
+import random
+import ./panels { Feature }
+import ./rules { Direction, Pattern, applies }
+
+fn plan(shape: Pattern, figures: Pattern, shading: Pattern, direction: Direction) -> Plan {
+  feature: Feature = if applies(figures, :count) { :count } else { :places }
+  [
+    Rule { feature: :shape, pattern: shape, direction },
+    Rule { feature, pattern: figures, direction },
+    Rule { feature: :shading, pattern: shading, direction },
+  ]
+}
+
+fn simple_pattern() -> Pattern { each(Pattern.same, :one_of_each, :increase, :decrease) }
+
+test "every mix of rules makes a question" {
+  rules = plan(simple_pattern(), each(Pattern.all), simple_pattern(), each(Direction.all))
+  var rng = random.new(7)
+  question = make(edit rng, rules)
+  for rule in rules {
+    expect rule.predict(question.visible) == question.missing_panel().value(rule.feature)
+  }
+}
+
+// These plans have the fewest squares to choose from, so they're the likeliest to have an answer
+// for which every draft is discarded.
+test "a plan of three steady changes always finds a square" {
+  pattern = each(Pattern.increase, :decrease)
+  var rng = random.new(7)
+  rules = plan(pattern, pattern, pattern, :rows)
+  for _ in 0..300 { expect make(edit rng, rules).rules == rules }
+}
+
+// A guesser who never looks at the square should be right one time in eight, which is 50 of 400
+// with a standard deviation under 7.
+test "guessing from the choices alone does no better than chance" {
+  rules = plan(:increase, each(Pattern.increase, :sum, :difference, :overlay), :decrease, :rows)
+  var rng = random.new(7), by_letter = [0; 8], by_rank = [0; 8]
+  for _ in 0..400 {
+    question = make(edit rng, rules)
+    by_letter[question.answer] += 1
+
+    // This covers "most figures, most corners and darkest", and each of its opposites.
+    ranked = question.choices.panels.sorted_by(
+      panel => (panel.value(:count), panel.places, panel.shape.corners, panel.shading.darkness)
+    )
+    by_rank[ranked.find(question.missing_panel()) else panic("it's a choice")] += 1
+  }
+
+  expect by_letter.all(wins => 28 <= wins <= 72)
+  expect by_rank.all(wins => 28 <= wins <= 72)
+}
