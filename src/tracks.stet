@@ -130,8 +130,6 @@ fn propose_lines(edit rng: Rng, rule: Rule, ends: [Value], end: Value) -> [Line;
 
 // Whether the lines can be drawn, don't just repeat each other, and make the decoy look at home.
 fn is_good(rule: Rule, lines: [Line; 3], decoy: Value) -> Bool {
-  values = drawable(rule.feature)
-
   // There are only two runs of three shapes, so one of them has to come twice.
   is_run_of_shapes = rule.feature == :shape and rule.pattern is :increase | :decrease
   lines.all(line => can_draw(rule.feature, line))

@@ -1,0 +1,119 @@
+// Draws panels and pages as SVG, in black and white so that they survive a photocopier.
+import markup
+import math { tau }
+import ./panels { Panel, Shading, Shape, has_place }
+
+pub const panel_size = 160
+const place_size = 49
+
+// The page has the proportions of A4.
+pub const page_width = 840
+const page_height = 1188
+
+// Each shading has clearly more ink than the one before it.
+const textures: Html = """
+  <defs>
+  <pattern id="dotted" width="6" height="6" x="3" y="3" patternUnits="userSpaceOnUse" patternTransform="rotate(45)"><circle cx="3" cy="3" r="1"/></pattern>
+  <pattern id="striped" width="5" height="5" patternUnits="userSpaceOnUse" patternTransform="rotate(45)"><rect width="1.6" height="5"/></pattern>
+  <pattern id="cross-hatched" width="5" height="5" patternUnits="userSpaceOnUse" patternTransform="rotate(45)"><path d="M0 0H5V1.9H1.9V5H0Z"/></pattern>
+  </defs>
+  """
+
+// The corners of a regular figure, the first of them straight up, taking turns among the radii.
+fn ring(corners: Int, radii: [F64], drop: F64) -> Text {
+  List
+    .filled_by(corners, i => {
+      angle = tau * F64(i) / F64(corners)
+      radius = radii[i % radii.size]
+      "{(radius * angle.sin()).to_fixed(1)},{(drop - radius * angle.cos()).to_fixed(1)}"
+    })
+    .join(" ")
+}
+
+// The sizes and drops make the shapes look equally large, and centered on the origin.
+fn outline(shape: Shape) -> Html {
+  points: Text = match shape {
+    :circle => return "<circle r=\"20\"/>"
+    :triangle => ring(3, [24.5], 6.0)
+    :square => "-18,-18 18,-18 18,18 -18,18"
+    :pentagon => ring(5, [22.0], 2.0)
+    :hexagon => ring(6, [21.5], 0.0)
+    :star => ring(10, [23.5, 12.0], 2.0)
+    :cross => "-9,-20 9,-20 9,-9 20,-9 20,9 9,9 9,20 -9,20 -9,9 -20,9 -20,-9 -9,-9"
+  }
+
+  "<polygon points=\"{points}\"/>"
+}
+
+fn shaded(shading: Shading, figures: [Html]) -> Html {
+  match shading {
+    :white => "<g fill=\"white\">{figures}</g>"
+    :dotted => "<g fill=\"url(#dotted)\">{figures}</g>"
+    :striped => "<g fill=\"url(#striped)\">{figures}</g>"
+    :cross_hatched => "<g fill=\"url(#cross-hatched)\">{figures}</g>"
+    :black => "<g fill=\"black\">{figures}</g>"
+  }
+}
+
+// Draws a panel with its top left corner at the origin, as the functions below do too.
+pub fn panel(shown: Panel) -> Html {
+  figure = outline(shown.shape)
+  var figures = List<Html>()
+  for place in 0..9 {
+    if not has_place(shown.places, place) { continue }
+    x = panel_size / 2 + (place % 3 - 1) * place_size
+    y = panel_size / 2 + (place / 3 - 1) * place_size
+    figures.push(at(x, y, figure))
+  }
+
+  """
+    <g class="panel" stroke="black" stroke-width="1.6" stroke-linejoin="round"><rect width="{panel_size}" height="{panel_size}" rx="6" fill="white"/>{shaded(shown.shading, figures)}</g>
+    """
+}
+
+pub fn gap() -> Html {
+  """
+    <rect width="{panel_size}" height="{panel_size}" rx="6" fill="none" stroke="black" stroke-width="1.6" stroke-dasharray="7 6"/><text x="{panel_size / 2}" y="{panel_size / 2 + 25}" font-size="72" text-anchor="middle">?</text>
+    """
+}
+
+// Lays out nine cells, in reading order.
+pub fn square(cells: [Html]) -> Html {
+  require cells.size == 9
+
+  pitch = panel_size + 10
+  var placed = List<Html>()
+  for i, cell in cells { placed.push(at(i % 3 * pitch, i / 3 * pitch, cell)) }
+  "<g class=\"square\">{placed}</g>"
+}
+
+pub const square_size = 3 * panel_size + 20
+
+pub fn at(x: Int, y: Int, picture: Html) -> Html {
+  "<g transform=\"translate({x} {y})\">{picture}</g>"
+}
+
+pub fn text(x: Int, y: Int, size: Int, words: Str) -> Html {
+  "<text x=\"{x}\" y=\"{y}\" font-size=\"{size}\">{words}</text>"
+}
+
+pub fn heading(x: Int, y: Int, size: Int, words: Str) -> Html {
+  "<text x=\"{x}\" y=\"{y}\" font-size=\"{size}\" font-weight=\"bold\">{words}</text>"
+}
+
+pub fn rule_across(y: Int) -> Html {
+  "<line x1=\"60\" x2=\"{page_width - 60}\" y1=\"{y}\" y2=\"{y}\" stroke=\"black\" stroke-width=\"0.6\"/>"
+}
+
+// Returns a whole SVG file.
+pub fn page(title: Str, parts: [Html]) -> Text {
+  lines: List<Html> = parts.map(part => "{part}\n")
+  file: Html = """
+    <svg xmlns="http://www.w3.org/2000/svg" width="210mm" height="297mm" viewBox="0 0 {page_width} {page_height}" font-family="Helvetica, Arial, sans-serif">
+    <title>{title}</title>
+    {textures}
+    <rect width="{page_width}" height="{page_height}" fill="white"/>
+    {lines}</svg>
+    """
+  "{file.xml()}\n"
+}
