@@ -1,14 +1,18 @@
 // One picture of the square, and the features that a rule can be about.
 
 // No two shapes have the same number of corners, so that number identifies a shape.
-pub table Shape | corners: Value | plural: Str {
-  circle        | 0              | "circles"
-  triangle      | 3              | "triangles"
-  square        | 4              | "squares"
-  pentagon      | 5              | "pentagons"
-  hexagon       | 6              | "hexagons"
-  star          | 10             | "stars"
-  cross         | 12             | "crosses"
+pub table Shape | corners: Value {
+  circle        | 0
+  triangle      | 3
+  square        | 4
+  pentagon      | 5
+  hexagon       | 6
+  star          | 10
+  cross         | 12
+}
+
+pub fn shape_with(corners: Value) -> Shape {
+  Shape.all.first_where(shape => shape.corners == corners) else panic("no shape has that many")
 }
 
 pub table Shading | darkness: Value | words: Str {
@@ -42,10 +46,7 @@ pub fn Panel.value(self, feature: Feature) -> Value {
 // Returns this panel with another value of one feature, which has to be a value that can be drawn.
 pub fn Panel.having(self, feature: Feature, value: Value) -> Panel {
   match feature {
-    :shape => {
-      shape = Shape.all.first_where(each => each.corners == value) else panic("no such shape")
-      Panel { ..self, shape }
-    }
+    :shape => Panel { ..self, shape: shape_with(value) }
     :count => Panel { ..self, places: pips[value] }
     :places => Panel { ..self, places: value }
     :shading => Panel { ..self, shading: Shading.all[value] }
