@@ -1,4 +1,5 @@
-// Draws panels and pages as SVG, in black and white so that they survive a photocopier.
+// Draws panels and pages as SVG. Shadings are black-and-white textures, which survive a
+// photocopier.
 import markup
 import math { tau }
 import ./panels { Panel, Shading, Shape, has_place }
@@ -77,6 +78,13 @@ pub fn gap() -> Html {
     """
 }
 
+// A heavy frame, to draw over a panel.
+pub fn highlight() -> Html {
+  """
+    <rect width="{panel_size}" height="{panel_size}" rx="6" fill="none" stroke="#0a7d38" stroke-width="8"/>
+    """
+}
+
 // Lays out nine cells, in reading order.
 pub fn square(cells: [Html]) -> Html {
   require cells.size == 9
@@ -91,6 +99,10 @@ pub const square_size = 3 * panel_size + 20
 
 pub fn at(x: Int, y: Int, picture: Html) -> Html {
   "<g transform=\"translate({x} {y})\">{picture}</g>"
+}
+
+pub fn scaled(factor: F64, picture: Html) -> Html {
+  "<g transform=\"scale({factor})\">{picture}</g>"
 }
 
 pub fn text(x: Int, y: Int, size: Int, words: Str) -> Html {

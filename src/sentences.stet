@@ -112,15 +112,15 @@ pub fn fault(feature: Feature, choice: Panel, answer: Panel) -> Text {
 
   if feature != :places {
     has = named(feature, choice.value(feature))
-    return "Its {feature.name} is {has}, not {named(feature, answer.value(feature))}."
+    return "{title(feature)}: {has}, not {named(feature, answer.value(feature))}."
   }
 
   extra = choice.places & ~answer.places
   lacking = answer.places & ~choice.places
   if lacking == 0 {
-    return "It has an extra figure at the {places_named(extra)}."
+    return "Places: an extra figure at the {places_named(extra)}."
   }
 
-  if extra == 0 { return "It lacks the figure at the {places_named(lacking)}." }
-  "It has a figure at the {places_named(extra)}, not at the {places_named(lacking)}."
+  if extra == 0 { return "Places: no figure at the {places_named(lacking)}." }
+  "Places: a figure at the {places_named(extra)}, not at the {places_named(lacking)}."
 }

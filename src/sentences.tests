@@ -50,11 +50,11 @@ test "a rule about places" {
 
 test "a fault names what the choice has, and what it should have" {
   answer = Panel { shape: :star, places: 0b011, shading: :black }
-  expect fault(:shape, white_circles(1), answer) == "Its shape is a circle, not a star."
-  expect fault(:count, white_circles(1), answer) == "Its count is 1, not 2."
-  expect fault(:shading, white_circles(1), answer) == "Its shading is white, not black."
-  expect fault(:places, white_circles(0b001), answer) == "It lacks the figure at the top middle."
-  expect fault(:places, white_circles(0b111), answer) == "It has an extra figure at the top right."
+  expect fault(:shape, white_circles(1), answer) == "Shape: a circle, not a star."
+  expect fault(:count, white_circles(1), answer) == "Count: 1, not 2."
+  expect fault(:shading, white_circles(1), answer) == "Shading: white, not black."
+  expect fault(:places, white_circles(0b001), answer) == "Places: no figure at the top middle."
+  expect fault(:places, white_circles(0b111), answer) == "Places: an extra figure at the top right."
   expect fault(:places, white_circles(0b110), answer)
-    == "It has a figure at the top right, not at the top left."
+    == "Places: a figure at the top right, not at the top left."
 }

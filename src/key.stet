@@ -1,0 +1,80 @@
+// The page that the tutor keeps: the finished square, its rules, and why each other choice is
+// wrong.
+import markup
+import unicode/wrapping
+import ./choices { ChoiceIndex, letter }
+import ./pictures { at, heading, text }
+import ./questions { Question }
+import ./sentences
+
+// An SVG can't measure its text, so lines are wrapped at a cautious number of characters.
+fn wrapped(words: Str, characters: Int) -> List<Text> {
+  wrapping.at_spaces(words, F64(characters), part => F64(part.size))
+}
+
+fn finished_square(question: Question) -> Html {
+  answer: Html = "{pictures.panel(question.missing_panel())}{pictures.highlight()}"
+  pictures.scaled(0.7, pictures.square(question.visible.map(pictures.panel) + [answer]))
+}
+
+fn rules_column(question: Question) -> Html {
+  var paragraphs = List<Html>(), y = 0
+  for rule in question.rules {
+    var lines: List<Html> = [heading(0, y, 17, sentences.title(rule.feature))]
+    words = sentences.explain(rule, question.visible, question.missing_panel())
+    for line in wrapped(words, 48) {
+      y += 20
+      lines.push(text(0, y, 15, line))
+    }
+
+    paragraphs.push("<g class=\"rule\">{lines}</g>")
+    y += 36
+  }
+
+  Html.join(paragraphs)
+}
+
+// Returns a heading for a choice, and a sentence for each rule that it breaks.
+fn verdict(question: Question, choice: ChoiceIndex) -> (Text, List<Text>) {
+  broken = question.broken_by(choice)
+  if broken.is_empty() {
+    return ("{letter(choice)} is right", ["It follows all three rules."])
+  }
+
+  panel = question.choices.panels[choice]
+  (
+    "{letter(choice)} breaks {broken.size.with_noun("rule", "rules")}",
+    broken.map(rule => sentences.fault(rule.feature, panel, question.missing_panel())),
+  )
+}
+
+fn choice_row(question: Question, choice: ChoiceIndex) -> Html {
+  var picture = pictures.panel(question.choices.panels[choice])
+  if choice == question.answer { picture.add(pictures.highlight()) }
+
+  (summary, faults) = verdict(question, choice)
+  var parts: List<Html> = [pictures.scaled(0.7, picture), heading(124, 16, 17, summary)], y = 18
+  for fault in faults {
+    for line in wrapped(fault, 36) {
+      y += 18
+      parts.push(text(124, y, 14, line))
+    }
+  }
+
+  "<g class=\"choice\">{parts}</g>"
+}
+
+pub fn draw(name: Str, question: Question) -> Text {
+  var parts: List<Html> = [
+    heading(60, 76, 28, "The answer is {letter(question.answer)}"),
+    text(60, 106, 16, "Key to question {name}"),
+    at(60, 140, finished_square(question)),
+    at(436, 154, rules_column(question)),
+    pictures.rule_across(540),
+  ]
+  for choice in 0..8 {
+    parts.push(at(60 + choice % 2 * 376, 576 + choice / 2 * 140, choice_row(question, choice)))
+  }
+
+  pictures.page("Key to question {name}", parts)
+}
