@@ -1,0 +1,56 @@
+// Chooses which rules a question hides.
+import random { Rng }
+import ./maker { Plan }
+import ./panels { Feature }
+import ./rules { Direction, Pattern, Rule, applies }
+import ./tracks { pick }
+
+pub type Level = easy | medium | hard
+
+// The patterns that a question may give to its shape or its shading.
+pub type BasicPattern = Pattern
+  where it is :same | :one_of_each | :increase | :decrease,
+    "must be same, one-of-each, increase or decrease"
+
+// What the tutor asks for. The level chooses each pattern that isn't given.
+pub data Request {
+  level: Level,
+  shape: BasicPattern? = none,
+  count: Pattern? = none,
+  shading: BasicPattern? = none,
+}
+
+fn basic_patterns(level: Level) -> List<BasicPattern> {
+  match level {
+    :easy => [:same, :one_of_each]
+    :medium => [:same, :one_of_each, :increase, :decrease]
+    :hard => [:one_of_each, :increase, :decrease]
+  }
+}
+
+fn count_patterns(level: Level) -> List<Pattern> {
+  match level {
+    :easy => [:one_of_each, :increase, :decrease]
+    :medium => [:increase, :decrease, :sum, :overlay]
+    :hard => [:sum, :difference, :overlay, :cancel, :common, :erase, :turn]
+  }
+}
+
+fn direction(edit rng: Rng, level: Level) -> Direction {
+  match level {
+    :easy | :medium => :rows
+    :hard => pick(edit rng, Direction.all)
+  }
+}
+
+pub fn Request.plan(self, edit rng: Rng) -> Plan {
+  shape = @shape else pick(edit rng, basic_patterns(@level))
+  count = @count else pick(edit rng, count_patterns(@level))
+  shading = @shading else pick(edit rng, basic_patterns(@level))
+  figures: Feature = if applies(count, :count) { :count } else { :places }
+  [
+    Rule { feature: :shape, pattern: shape, direction: direction(edit rng, @level) },
+    Rule { feature: figures, pattern: count, direction: direction(edit rng, @level) },
+    Rule { feature: :shading, pattern: shading, direction: direction(edit rng, @level) },
+  ]
+}
