@@ -8,9 +8,12 @@ import ./tracks { pick }
 pub type Level = easy | medium | hard
 
 // The patterns that a question may give to its shape or its shading.
-pub type BasicPattern = Pattern
-  where it is :same | :one_of_each | :increase | :decrease,
-    "must be same, one-of-each, increase or decrease"
+pub table BasicPattern | pattern: Pattern {
+  same                 | :same
+  one_of_each          | :one_of_each
+  increase             | :increase
+  decrease             | :decrease
+}
 
 // What the tutor asks for. The level chooses each pattern that isn't given.
 pub data Request {
@@ -49,8 +52,8 @@ pub fn Request.plan(self, edit rng: Rng) -> Plan {
   shading = @shading else pick(edit rng, basic_patterns(@level))
   figures: Feature = if applies(count, :count) { :count } else { :places }
   [
-    Rule { feature: :shape, pattern: shape, direction: direction(edit rng, @level) },
+    Rule { feature: :shape, pattern: shape.pattern, direction: direction(edit rng, @level) },
     Rule { feature: figures, pattern: count, direction: direction(edit rng, @level) },
-    Rule { feature: :shading, pattern: shading, direction: direction(edit rng, @level) },
+    Rule { feature: :shading, pattern: shading.pattern, direction: direction(edit rng, @level) },
   ]
 }

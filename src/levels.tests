@@ -9,9 +9,9 @@ test "any request gives known rules, and a question with the patterns that it na
   plan = request.plan(edit rng)
   [shape, count, shading] = maker.make(edit rng, plan).rules
   expect plan.all(rule => applies(rule.pattern, rule.feature))
-  if request.shape is some(pattern) { expect shape.pattern == pattern }
+  if request.shape is some(named) { expect shape.pattern.name == named.name }
   if request.count is some(pattern) { expect count.pattern == pattern }
-  if request.shading is some(pattern) { expect shading.pattern == pattern }
+  if request.shading is some(named) { expect shading.pattern.name == named.name }
 }
 
 // Returns the names of all the patterns and directions that turn up at a level.
