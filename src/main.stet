@@ -1,11 +1,77 @@
+// pattern-square FOLDER [OPTIONS]
+//
+// Saves questions and their keys, and prints each one's answer.
 import cli
+import io
+import random
+import system
+import ./choices { letter }
+import ./key
+import ./levels { BasicPattern, Level, Request }
+import ./maker
+import ./rules { Pattern }
+import ./saving { Taken }
+import ./sheet
 
-// Makes three-by-three picture reasoning questions.
-data Options {}
+// Makes three-by-three picture reasoning questions, and saves each one and its key as SVG.
+data Options {
+  folder: cli.File,         // where to save them
+  questions: Positive = 1,  // how many to make
+  seed: Seed?,              // the same seed and options make the same questions (random by default)
+  level: Level = :medium,   // how hard the rules are
+  shape: BasicPattern?,     // the shape's rule, in place of the level's
+  count: Pattern?,          // the rule for the count or the places, in place of the level's
+  shading: BasicPattern?,   // the shading's rule, in place of the level's
+}
 
-Options is cli.Cli
+Options is cli.Cli {
+  folder as "FOLDER",
+  questions as "-n --questions",
+  level as "--level",
+  shape as "--shape",
+  count as "--count",
+  shading as "--shading"
+}
+
+type Positive = Int where it >= 1, "must be at least 1"
+type Seed = Int where it >= 0, "can't be negative"
+
+fn run(options: Options) {
+  folder = options.folder.path()
+  seed = options.seed else Random.below(1_000_000_000)
+  request = Request {
+    level: options.level,
+    shape: options.shape,
+    count: options.count,
+    shading: options.shading,
+  }
+
+  io.make_folders(folder)
+  for number in 1..=options.questions {
+    // Each question has its own stream, so asking for more leaves the earlier ones as they were.
+    var rng = random.stream(seed, number)
+    plan = request.plan(edit rng)
+    question = maker.make(edit rng, plan)
+    name = "{seed}-{number.zero_pad(3)}"
+    page = sheet.draw(name, question.visible, question.choices)
+    saving.save_pair(folder, name, page, key.draw(name, question))
+    Console.print("{name} {letter(question.answer)}")
+  }
+}
 
 fn main() -> u8 {
-  _ = cli.read<Options>("pattern-square") catch e { return cli.report(e) }
+  // No file is ever replaced or removed.
+  claim never uses files except [files.read, io.make_folders, io.save_new]
+
+  options = cli.read<Options>("pattern-square") catch e { return cli.report(e) }
+  run(options) catch e {
+    message: Text = match e {
+      Taken(taken) => "{taken.file} is already there, and differs. Use another seed or folder."
+      io.Error(reason) => "{reason}"
+    }
+
+    return io.report(1, "pattern-square: {system.unquoted_line(message)}")
+  }
+
   0
 }

@@ -1,0 +1,105 @@
+// These tests run the real main on a simulated machine.
+import server/scenarios { CommandResult, check_concurrent, read_file, remove_file, run_command }
+
+fn with_tool(scene: fn()) {
+  scenarios.run(main, autostart: false, files: [("plain", "text")], scene)
+}
+
+fn saved(path: Str) -> Text { read_file(path) else panic("the file wasn't saved") }
+
+const taken = "is already there, and differs. Use another seed or folder.\n"
+
+test "each question is saved beside its key, and its answer is printed" with scenarios {
+  with_tool(() => {
+    result = run_command("out -n 2 --seed 5")
+    expect result == CommandResult { stdout: "5-001 F\n5-002 C\n" }
+    expect saved("out/5-001-question.svg").contains("Question 5-001.")
+    expect saved("out/5-001-key.svg").contains("The answer is F")
+    expect saved("out/5-002-key.svg").contains("The answer is C")
+    expect read_file("out/5-003-question.svg") is none
+  })
+}
+
+test "a seed repeats its questions, and a longer run adds to them" with scenarios {
+  with_tool(() => {
+    expect run_command("a --seed 9 --level hard").exit_code == 0
+    expect run_command("b --seed 9 --level hard -n 2").exit_code == 0
+    expect run_command("a --seed 9 --level hard -n 2").exit_code == 0
+    for file in ["9-001-question.svg", "9-001-key.svg", "9-002-question.svg", "9-002-key.svg"] {
+      expect saved("a/{file}") == saved("b/{file}")
+    }
+  })
+}
+
+test "without a seed, each run makes a new question" with scenarios {
+  with_tool(() => {
+    first = run_command("out")
+    second = run_command("out")
+    expect first.exit_code == 0 and second.exit_code == 0
+    expect first.stdout.cut('-').0 != second.stdout.cut('-').0
+  })
+}
+
+test "each named rule goes to its own feature" with scenarios {
+  with_tool(() => {
+    expect run_command("out --seed 1 --shape increase --count sum --shading same").exit_code == 0
+    svg = saved("out/1-001-key.svg")
+    expect svg.contains("the shape gains") and svg.contains("the third count is the first")
+    expect svg.contains("the shading stays the same")
+  })
+}
+
+test "another question of the same name replaces nothing, and leaves no wrong key" with scenarios {
+  with_tool(() => {
+    expect run_command("out --seed 5 --level easy").exit_code == 0
+    before = (saved("out/5-001-question.svg"), saved("out/5-001-key.svg"))
+    refusal = CommandResult { exit_code: 1, stderr: "pattern-square: 5-001-question.svg {taken}" }
+    expect run_command("out --seed 5 --level hard") == refusal
+    expect (saved("out/5-001-question.svg"), saved("out/5-001-key.svg")) == before
+
+    remove_file("out/5-001-key.svg")
+    expect run_command("out --seed 5 --level hard") == refusal
+    expect read_file("out/5-001-key.svg") is none
+  })
+}
+
+test "a question isn't saved beside another question's key" with scenarios {
+  with_tool(() => {
+    expect run_command("out --seed 5 --level easy").exit_code == 0
+    remove_file("out/5-001-question.svg")
+    expect run_command("out --seed 5 --level hard")
+      == CommandResult { exit_code: 1, stderr: "pattern-square: 5-001-key.svg {taken}" }
+    expect read_file("out/5-001-question.svg") is none
+  })
+}
+
+test "two runs that want the same name act as if one ran after the other" with scenarios {
+  second = each("out --seed 5 --level easy", "out --seed 5 --level hard")
+  with_tool(() => check_concurrent("out --seed 5 --level easy", second))
+}
+
+test "a run that's cut short leaves no question without its key" with scenarios {
+  with_tool(() => {
+    simulate(() => { _ = run_command("out --seed 5") })
+    if read_file("out/5-001-question.svg") is some(svg) {
+      expect svg.ends_with("</svg>\n") and saved("out/5-001-key.svg").ends_with("</svg>\n")
+    }
+
+    expect run_command("out --seed 5") == CommandResult { stdout: "5-001 F\n" }
+  })
+}
+
+test "a wrong command line exits with 2" with scenarios {
+  arguments = each("", "out -n 0", "out --seed -1", "out --shape overlay", "out --level extreme")
+  with_tool(() => {
+    result = run_command(arguments)
+    expect result.exit_code == 2 and result.stdout == "" and result.stderr.contains("--help")
+  })
+}
+
+test "a folder that can't be made exits with 1" with scenarios {
+  with_tool(() => {
+    expect run_command("plain")
+      == CommandResult { exit_code: 1, stderr: "pattern-square: \"plain\": it isn't a folder\n" }
+  })
+}
