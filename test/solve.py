@@ -1,0 +1,226 @@
+#!/usr/bin/env python3
+"""Sits the test: solves the built program's questions from their pictures, and checks their keys.
+
+This shares no code with the program. It sees only what a student and a tutor would.
+"""
+import os
+import re
+import subprocess
+import xml.etree.ElementTree as xml
+from collections import Counter
+
+SHAPES = {0: "circle", 3: "triangle", 4: "square", 5: "pentagon", 6: "hexagon", 10: "star", 12: "cross"}
+SHADINGS = ["white", "dotted", "striped", "cross-hatched", "black"]
+PLACES = [
+    ["top left", "top middle", "top right"],
+    ["middle left", "center", "middle right"],
+    ["bottom left", "bottom middle", "bottom right"],
+]
+FEATURES = ["shape", "count", "places", "shading"]
+LINES = {"row": [(0, 1, 2), (3, 4, 5), (6, 7, 8)], "column": [(0, 3, 6), (1, 4, 7), (2, 5, 8)]}
+
+
+# Reading the pictures.
+
+def groups(element, name):
+    return [g for g in element.iter() if g.get("class") == name]
+
+
+def offset(element):
+    x, y = re.fullmatch(r"translate\((\d+) (\d+)\)", element.get("transform")).groups()
+    return int(x), int(y)
+
+
+def texts(element):
+    return [t.text for t in element.iter() if t.tag.endswith("}text")]
+
+
+def read_panel(element):
+    [(frame, figures)] = groups(element, "panel")
+    size = int(frame.get("width"))
+    places = frozenset((3 * y // size, 3 * x // size) for x, y in map(offset, figures))
+    assert len(places) == len(figures) > 0
+    [corners] = {len(figure[0].get("points", "").split()) for figure in figures}
+    shading = SHADINGS.index(re.sub(r"url\(#|\)", "", figures.get("fill")))
+    return {"shape": corners, "count": len(places), "places": places, "shading": shading}
+
+
+def read_square(page):
+    [square] = groups(page, "square")
+    cells = sorted(square, key=lambda cell: offset(cell)[::-1])
+    return [read_panel(cell) for cell in cells if groups(cell, "panel")]
+
+
+# The rules. Each takes the three lines of a finished square.
+
+def every_line(test):
+    return lambda lines: all(test(*line) for line in lines)
+
+
+def steps(lines):
+    return {line[i + 1] - line[i] for line in lines for i in (0, 1)}
+
+
+def clockwise(places):
+    return {(column, 2 - row) for row, column in places}
+
+
+ANY = {
+    "same": every_line(lambda a, b, c: a == b == c),
+    "one of each": lambda lines: all(len(set(l)) == 3 and set(l) == set(lines[0]) for l in lines),
+}
+ORDERED = ANY | {"steady": lambda lines: len(steps(lines)) == 1 and steps(lines) != {0}}
+NUMBERS = ORDERED | {
+    "sum": every_line(lambda a, b, c: a + b == c),
+    "difference": every_line(lambda a, b, c: a - b == c),
+}
+SETS = ANY | {
+    "overlay": every_line(lambda a, b, c: a | b == c),
+    "cancel": every_line(lambda a, b, c: a ^ b == c),
+    "common": every_line(lambda a, b, c: a & b == c),
+    "erase": every_line(lambda a, b, c: a - b == c),
+    "turn": every_line(lambda a, b, c: clockwise(a) == b and clockwise(b) == c),
+}
+RULES = {"shape": NUMBERS, "count": NUMBERS, "places": SETS, "shading": ORDERED}
+ALL_SETS = [frozenset(divmod(i, 3) for i in range(9) if bits >> i & 1) for bits in range(512)]
+
+
+def lines_of(values, direction):
+    return [[values[i] for i in line] for line in LINES[direction]]
+
+
+def predictions(visible, feature):
+    """Tries every value under every rule, including values that no panel could show."""
+    values = [panel[feature] for panel in visible]
+    return {
+        value
+        for direction in LINES
+        for holds in RULES[feature].values()
+        if holds(lines_of(values + [None], direction)[:2])
+        for value in (ALL_SETS if feature == "places" else range(-30, 31))
+        if holds(lines_of(values + [value], direction))
+    }
+
+
+def solve(visible, choices):
+    right = set(choices)
+    for feature in FEATURES:
+        predicted = predictions(visible, feature)
+        assert len(predicted) <= 1, f"the rules disagree about the {feature}"
+        for value in predicted:
+            right = {letter for letter in right if choices[letter][feature] == value}
+    assert len(right) == 1, f"{len(right)} choices are right"
+    return right.pop()
+
+
+def favorites(choices, among, features):
+    """The choices whose features are the most common among some panels."""
+    scores = {
+        letter: sum(panel[f] == choice[f] for panel in among for f in features)
+        for letter, choice in choices.items()
+    }
+    return {letter for letter in scores if scores[letter] == max(scores.values())}
+
+
+# Reading the key.
+
+def listed(words):
+    return " and ".join(filter(None, [", ".join(words[:-1]), words[-1]]))
+
+
+def named(feature, value):
+    if feature == "places":
+        return listed([PLACES[row][column] for row, column in sorted(value)])
+    if feature == "shape":
+        return f"a {SHAPES[value]}"
+    return SHADINGS[value] if feature == "shading" else str(value)
+
+
+WORDINGS = {
+    "stays the same": "same",
+    "each appear once": "one of each",
+    r"(?:gains|gets|up by) (?P<up>\d)(?! steps? lighter)": "steady",
+    r"(?:loses|gets|down by) (?P<down>\d)(?! steps? darker)": "steady",
+    "first plus the second": "sum",
+    "first minus the second": "difference",
+    "wherever either": "overlay",
+    "that meet cancel": "cancel",
+    "only where both": "common",
+    "except where the second": "erase",
+    "quarter turn clockwise": "turn",
+}
+
+
+def check_sentences(feature, words, square):
+    direction = re.match(r"Along each (row)|Down each (column)", words)
+    lines = lines_of([panel[feature] for panel in square], direction[direction.lastindex])
+    [(match, rule)] = [(m, rule) for w, rule in WORDINGS.items() if (m := re.search(w, words))]
+    assert RULES[feature][rule](lines), words
+    if rule == "steady":
+        assert steps(lines) == {int(match[1]) * (1 if match.lastgroup == "up" else -1)}, words
+    if rule == "one of each":
+        assert listed([named(feature, value) for value in sorted(lines[0])]) in words, words
+    a, b, c = (named(feature, value) for value in lines[2])
+    assert words.endswith(f" {c}."), words
+    assert rule == "same" or feature == "places" or f" has {a} and then {b}, so" in words, words
+    return rule
+
+
+def fault(feature, has, needs):
+    if feature != "places":
+        return f"{feature.title()}: {named(feature, has)}, not {named(feature, needs)}."
+    extra, lacking = (named(feature, s) if s else None for s in (has - needs, needs - has))
+    if extra and lacking:
+        return f"Places: a figure at the {extra}, not at the {lacking}."
+    return f"Places: an extra figure at the {extra}." if extra else f"Places: no figure at the {lacking}."
+
+
+def check_key(key, visible, choices, letter):
+    answer = choices[letter]
+    assert texts(key)[0] == f"The answer is {letter}"
+    assert read_square(key) == visible + [answer]
+
+    stated = {}
+    for title, *lines in map(texts, groups(key, "rule")):
+        stated[title.lower()] = check_sentences(title.lower(), " ".join(lines), visible + [answer])
+    assert list(stated) in (["shape", "count", "shading"], ["shape", "places", "shading"])
+
+    for (each, choice), element in zip(choices.items(), groups(key, "choice"), strict=True):
+        summary, *lines = texts(element)
+        faults = [fault(f, choice[f], answer[f]) for f in stated if choice[f] != answer[f]]
+        assert read_panel(element) == choice
+        assert len(lines) <= 5, "the text runs past its picture"
+        if each == letter:
+            assert summary == f"{each} is right"
+        else:
+            assert summary.startswith(f"{each} breaks {len(faults)} rule") and faults
+            assert " ".join(lines) == " ".join(faults)
+    return stated.values()
+
+
+def check_question(name, printed):
+    sheet = xml.parse(f"out/{name}-question.svg").getroot()
+    visible = read_square(sheet)
+    choices = {texts(g)[0]: read_panel(g) for g in groups(sheet, "choice")}
+    assert len(visible) == 8 and "".join(choices) == "ABCDEFGH"
+
+    letter = solve(visible, choices)
+    assert letter == printed
+    for features in [FEATURES, ["shape", "count", "shading"], *([f] for f in FEATURES)]:
+        assert favorites(choices, choices.values(), features) == set(choices)
+    assert favorites(choices, visible, ["shape", "count", "shading"]) != {letter}
+    return check_key(xml.parse(f"out/{name}-key.svg").getroot(), visible, choices, letter)
+
+
+seen = Counter()
+for seed, level in enumerate(["easy", "medium", "hard"]):
+    command = [os.environ["PROGRAM"], "out", "-n", "500", "--seed", str(seed), "--level", level]
+    answers = subprocess.run(command, check=True, stdout=subprocess.PIPE, text=True).stdout.splitlines()
+    assert len(answers) == 500
+    for line in answers:
+        try:
+            seen.update(check_question(*line.split()))
+        except Exception:
+            print(f"question {line} failed")
+            raise
+assert set(seen) == set(NUMBERS) | set(SETS), seen
