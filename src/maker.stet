@@ -36,6 +36,15 @@ fn invent_square(edit rng: Rng, plan: Plan, dealt: Choices, answer: Panel) -> Vi
   visible
 }
 
+// Two one-of-each rules can fall into step, so that circles are always white, say. That leaves the
+// student just one rule to find for the two features.
+fn is_in_lockstep(plan: Plan, visible: Visible) -> Bool {
+  [shape, _, shading] = plan
+  shape.pattern == :one_of_each
+    and shading.pattern == :one_of_each
+    and Set.of(visible.map(panel => (panel.shape, panel.shading))).size == 3
+}
+
 // The choices come first, then the answer is drawn from them by lot, and only then is a square made
 // to lead to it. So nothing about the choices says which is right. A discarded draft mustn't deal
 // or draw again, or the answers whose squares are easier to make would turn up more often.
@@ -44,6 +53,7 @@ pub fn make(edit rng: Rng, plan: Plan) -> Question {
   answer = rng.below(8)
   loop {
     visible = invent_square(edit rng, plan, dealt, dealt.panels[answer])
+    if is_in_lockstep(plan, visible) { continue }
     return Draft { visible, choices: dealt, rules: plan, answer }.check() catch flaw {
       match flaw {
         :ambiguous(_) | :gameable => continue

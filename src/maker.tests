@@ -50,3 +50,9 @@ test "guessing from the choices alone does no better than chance" {
   expect by_letter.all(wins => 28 <= wins <= 72)
   expect by_rank.all(wins => 28 <= wins <= 72)
 }
+
+test "when shape and shading are both one of each, a shape doesn't tell its shading" (seed: Int) {
+  var rng = random.new(seed)
+  question = make(edit rng, plan(:one_of_each, :one_of_each, :one_of_each, :rows))
+  expect Set.of(question.visible.map(panel => (panel.shape, panel.shading))).size == 8
+}
