@@ -1,7 +1,7 @@
 // Makes a question for a plan of three rules.
 import random { Rng }
 import ./choices { Choices }
-import ./panels { Panel }
+import ./panels { Panel, Value }
 import ./questions { Draft, Question }
 import ./rules { Rule, Visible }
 import ./tracks
@@ -23,13 +23,20 @@ fn deal_choices(edit rng: Rng, plan: Plan) -> Choices {
   Choices.deal(edit rng, one, other)
 }
 
+// Whether to insist that the wrong choices' value appears in the square. If it always did, the
+// answer would be the choice least like the visible panels. If it never did, a student could cross
+// out whatever looks new. One time in four was measured to hold both tricks lowest. Sets of places
+// hardly ever recur, so neither trick works on them.
+fn shows_decoy(edit rng: Rng, rule: Rule) -> Bool { rule.feature != :places and rng.below(4) == 0 }
+
 fn invent_square(edit rng: Rng, plan: Plan, dealt: Choices, answer: Panel) -> Visible {
   var visible = [blank; 8]
   for rule in plan {
     end = answer.value(rule.feature)
     wrong = dealt.panels.first_where(panel => panel.value(rule.feature) != end)
       else panic("the choices offer two values of each feature")
-    values = tracks.invent(edit rng, rule, end, wrong.value(rule.feature))
+    to_show: Value? = if shows_decoy(edit rng, rule) { wrong.value(rule.feature) } else { none }
+    values = tracks.invent(edit rng, rule, end, to_show)
     for i, value in values { visible[i] = visible[i].having(rule.feature, value) }
   }
 

@@ -31,12 +31,12 @@ test "a plan of three steady changes always finds a square" {
   for _ in 0..300 { expect make(edit rng, rules).rules == rules }
 }
 
-// A guesser who never looks at the square should be right one time in eight, which is 50 of 400
-// with a standard deviation under 7.
+// A guesser who never looks at the square should be right one time in eight, which is 500 of 4,000
+// with a standard deviation of 21.
 test "guessing from the choices alone does no better than chance" {
   rules = plan(:increase, each(Pattern.increase, :sum, :difference, :overlay), :decrease, :rows)
   var rng = random.new(7), by_letter = [0; 8], by_rank = [0; 8]
-  for _ in 0..400 {
+  for _ in 0..4000 {
     question = make(edit rng, rules)
     by_letter[question.answer] += 1
 
@@ -47,12 +47,38 @@ test "guessing from the choices alone does no better than chance" {
     by_rank[ranked.find(question.missing_panel()) else panic("it's a choice")] += 1
   }
 
-  expect by_letter.all(wins => 28 <= wins <= 72)
-  expect by_rank.all(wins => 28 <= wins <= 72)
+  expect by_letter.all(wins => 400 <= wins <= 600)
+  expect by_rank.all(wins => 400 <= wins <= 600)
 }
 
 test "when shape and shading are both one of each, a shape doesn't tell its shading" (seed: Int) {
   var rng = random.new(seed)
   question = make(edit rng, plan(:one_of_each, :one_of_each, :one_of_each, :rows))
   expect Set.of(question.visible.map(panel => (panel.shape, panel.shading))).size == 8
+}
+
+// How often a guesser is right who picks at random among the choices with the highest score.
+fn win_rate(rules: Plan, score: fn(Visible, Panel) -> Int) -> F64 {
+  var rng = random.new(7), wins = 0.0
+  for _ in 0..500 {
+    question = make(edit rng, rules)
+    scores = question.choices.panels.map(panel => score(question.visible, panel))
+    mine = scores[question.answer]
+    if scores.max() == mine { wins += 1.0 / F64(scores.count(other => other == mine)) }
+  }
+
+  wins / 500.0
+}
+
+// How many of the visible panels have this one's shape, count and shading.
+fn sightings(visible: Visible, panel: Panel) -> List<Int> {
+  [Feature.shape, :count, :shading].map(
+    feature => visible.count(seen => seen.value(feature) == panel.value(feature))
+  )
+}
+
+test "picking the rarest features, or crossing out new ones, is wrong two times in three" {
+  rules = plan(each(Pattern.same, :one_of_each), :increase, each(Pattern.same, :one_of_each), :rows)
+  expect win_rate(rules, (visible, panel) => -sightings(visible, panel).sum()) < 0.33
+  expect win_rate(rules, (visible, panel) => sightings(visible, panel).count(n => n > 0)) < 0.33
 }

@@ -128,24 +128,25 @@ fn propose_lines(edit rng: Rng, rule: Rule, ends: [Value], end: Value) -> [Line;
   [first, second, last]
 }
 
-// Whether the lines can be drawn, don't just repeat each other, and make the decoy look at home.
-fn is_good(rule: Rule, lines: [Line; 3], decoy: Value) -> Bool {
+// Whether the lines can be drawn, and don't just repeat each other.
+fn is_good(rule: Rule, lines: [Line; 3]) -> Bool {
   // There are only two runs of three shapes, so one of them has to come twice.
   is_run_of_shapes = rule.feature == :shape and rule.pattern is :increase | :decrease
   lines.all(line => can_draw(rule.feature, line))
     and Set.of(lines).size >= (if is_run_of_shapes { 2 } else { 3 })
-    and (rule.feature == :places or lines.any(line => line.has(decoy)))
 }
 
 // Returns the eight visible values, in reading order, of a square that obeys the rule and ends in
-// `end`. The wrong choices will have `decoy` in its place.
-pub fn invent(edit rng: Rng, rule: Rule, end: Value, decoy: Value) -> [Value; 8] {
-  require endings(rule).has(end), endings(rule).has(decoy), end != decoy
+// `end`. If there's a value `to_show`, it's among them.
+pub fn invent(edit rng: Rng, rule: Rule, end: Value, to_show: Value?) -> [Value; 8] {
+  require endings(rule).has(end)
+  require if to_show is some(value) { endings(rule).has(value) and value != end }
 
   ends = endings(rule)
   loop {
     lines = propose_lines(edit rng, rule, ends, end)
-    if not is_good(rule, lines, decoy) { continue }
+    if not is_good(rule, lines) { continue }
+    if to_show is some(value) and not lines.any(line => line.has(value)) { continue }
     [a, b, c] = lines
     return match rule.direction {
       :rows => [a[0], a[1], a[2], b[0], b[1], b[2], c[0], c[1]]

@@ -2,8 +2,8 @@ import arrays
 import ./rules { Direction, Pattern }
 import ./squares { white_circles }
 
-fn expect_leads_to(edit rng: Rng, rule: Rule, end: Value, decoy: Value) -> [Value; 8] {
-  values = invent(edit rng, rule, end, decoy)
+fn expect_leads_to(edit rng: Rng, rule: Rule, end: Value, to_show: Value?) -> [Value; 8] {
+  values = invent(edit rng, rule, end, to_show)
   visible = arrays.map(values, value => white_circles(1).having(rule.feature, value))
   expect rule.predict(visible) == end
   values
@@ -32,8 +32,8 @@ test "a rule about places leads to each of its endings, with no empty panel" {
   ends = endings(rule)
   var rng = random.new(1)
   for end in ends {
-    decoy = pick(edit rng, ends.filter(other => is_near(:places, end, other)))
-    expect not expect_leads_to(edit rng, rule, end, decoy).has(0)
+    expect ends.any(other => is_near(:places, end, other))
+    expect not expect_leads_to(edit rng, rule, end, none).has(0)
   }
 }
 
