@@ -5,7 +5,7 @@
   choice with the most common features. So three wrong choices break one rule, three break two and
   one breaks all three, and the key names each break.
 - **Are the "most common features" counted among the choices, or among the eight visible panels?**
-  The program guards against both.
+  The program guards against both. Among the visible panels, it counts shape, count and shading.
 - **What does an overlay combine?** The places of the figures, on a three-by-three grid inside each
   panel. An overlay decides how many figures there are, so it takes the place of the count rule.
 
@@ -17,3 +17,15 @@
 4. The key tells the truth about the pictures on its question's sheet.
 5. The question's sheet doesn't give the answer away.
 6. A question that I've handed out never loses its key, or gets another question's key.
+
+## Other rules
+- A panel has 1 to 9 figures of one shape and one shading. Under a rule about their number, they
+  stand like the pips of a die.
+- Shadings from light to dark are white, dotted, striped, cross-hatched and black. A steady change
+  of shape runs through the triangle, square, pentagon and hexagon.
+- The check also knows rules that are never asked: sums and differences of corners, and same or one
+  of each for whole arrangements. A rule that predicts something undrawable, such as ten figures,
+  still discards the question.
+- A wrong count is within two of the right one. A wrong arrangement adds, drops or moves one figure.
+- When shape and shading are both one of each, a shape doesn't always have the same shading.
+- With the same seed and options, asking for more questions leaves the earlier ones as they were.
