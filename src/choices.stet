@@ -36,9 +36,7 @@ fn mixes(one: Panel, other: Panel) -> [Panel; 8] {
 proof fn mixes_are_even(one: Panel, other: Panel, panel: Panel, feature: Feature) {
   require mixes(one, other).has(panel)
   claim alike(mixes(one, other), panel, feature)
-      == if one.value(feature) == other.value(feature) { 8 } else { 4 } by {
-    cases feature
-  }
+    == if one.value(feature) == other.value(feature) { 8 } else { 4 }
 }
 
 proof fn order_is_ignored(before: [Panel], after: [Panel], panel: Panel, feature: Feature) {
