@@ -1,5 +1,4 @@
 // The rules that the program knows, and what each predicts from the eight visible panels.
-import arrays
 import ./panels { Feature, Panel, Value, turned }
 
 // The square in reading order, without its ninth panel.
@@ -40,7 +39,7 @@ pub table applies(pattern: Pattern, feature: Feature) -> Bool {
 pub data Lines { first: [Value; 3], second: [Value; 3], open: [Value; 2] }
 
 pub fn Rule.lines(self, visible: Visible) -> Lines {
-  v = arrays.map(visible, panel => panel.value(@feature))
+  v = visible.map(panel => panel.value(@feature))
   match @direction {
     :rows => Lines { first: [v[0], v[1], v[2]], second: [v[3], v[4], v[5]], open: [v[6], v[7]] }
     :columns => Lines { first: [v[0], v[3], v[6]], second: [v[1], v[4], v[7]], open: [v[2], v[5]] }

@@ -1,6 +1,6 @@
 import ./squares { with_counts, with_places }
 
-fn count_by(pattern: Pattern, counts: [Int; 8]) -> Int? {
+fn count_by(pattern: Pattern, counts: [Value; 8]) -> Int? {
   Rule { feature: :count, pattern, direction: :rows }.predict(with_counts(counts))
 }
 

@@ -1,6 +1,5 @@
-import arrays
 import ./rules { Direction, Pattern }
-import ./squares { white_circles }
+import ./squares { white_circles, with_values }
 
 fn said(
   feature: Feature,
@@ -9,7 +8,7 @@ fn said(
   direction: Direction = :rows,
 ) -> Text {
   rule = Rule { feature, pattern, direction }
-  visible = arrays.map(values, value => white_circles(1).having(feature, value))
+  visible = with_values(feature, values)
   end = rule.predict(visible) else panic("the rule doesn't fit")
   explain(rule, visible, white_circles(1).having(feature, end))
 }

@@ -1,12 +1,15 @@
 // Squares for tests, written out by hand.
-import arrays
-import ./panels { Panel, Places, pips }
+import ./panels { Feature, Panel, Places, Value }
 import ./rules { Visible }
 
 pub fn white_circles(places: Places) -> Panel { Panel { shape: :circle, places, shading: :white } }
 
-pub fn with_places(places: [Places; 8]) -> Visible { arrays.map(places, white_circles) }
-
-pub fn with_counts(counts: [Int; 8]) -> Visible {
-  with_places(arrays.map(counts, count => pips[count]))
+// White circles, apart from one feature.
+pub fn with_values(feature: Feature, values: [Value; 8]) -> Visible {
+  var visible = [white_circles(1); 8]
+  for i, value in values { visible[i] = visible[i].having(feature, value) }
+  visible
 }
+
+pub fn with_places(places: [Value; 8]) -> Visible { with_values(:places, places) }
+pub fn with_counts(counts: [Value; 8]) -> Visible { with_values(:count, counts) }

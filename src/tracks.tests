@@ -1,10 +1,9 @@
-import arrays
 import ./rules { Direction, Pattern }
-import ./squares { white_circles }
+import ./squares { with_values }
 
 fn expect_leads_to(edit rng: Rng, rule: Rule, end: Value, to_show: Value?) -> [Value; 8] {
   values = invent(edit rng, rule, end, to_show)
-  visible = arrays.map(values, value => white_circles(1).having(rule.feature, value))
+  visible = with_values(rule.feature, values)
   expect rule.predict(visible) == end
   values
 }
