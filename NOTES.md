@@ -1,19 +1,11 @@
 # Notes
 
-## Open questions about the spec
-- **May a wrong choice break more than one rule?** If each broke just one, the answer would be the
-  choice with the most common features. So three wrong choices break one rule, three break two and
-  one breaks all three, and the key names each break.
-- **Are the "most common features" counted among the choices, or among the eight visible panels?**
-  The program guards against both. Among the visible panels, it counts shape, count and shading.
-- **What does an overlay combine?** The places of the figures, on a three-by-three grid inside each
-  panel. An overlay decides how many figures there are, so it takes the place of the count rule.
-
 ## What must always hold
 1. No question has two defensible answers: every known rule that fits the visible panels, along the
    rows or down the columns, predicts the same missing panel.
 2. Exactly one choice is right, and each of the others breaks a rule that the key states.
-3. Picking the choice with the most common features never singles out the answer.
+3. Picking the choice with the most common features never singles out the answer, whether they're
+   counted among the choices or among the eight visible panels.
 4. The key tells the truth about the pictures on its question's sheet.
 5. The question's sheet doesn't give the answer away.
 6. A question that I've handed out never loses its key, or gets another question's key.
@@ -26,6 +18,10 @@
 - The check also knows rules that are never asked: sums and differences of corners, and same or one
   of each for whole arrangements. A rule that predicts something undrawable, such as ten figures,
   still discards the question.
+- An overlay combines the places of the figures, on a three-by-three grid inside each panel. That
+  decides how many figures there are, so it stands in for the count rule.
+- A wrong choice may break more than one rule, so long as the key names each break. Three break one
+  rule, three break two and one breaks all three.
 - A wrong count is within two of the right one. A wrong arrangement adds, drops or moves one figure.
 - When shape and shading are both one of each, a shape doesn't always have the same shading.
 - With the same seed and options, asking for more questions leaves the earlier ones as they were.
