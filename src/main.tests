@@ -103,3 +103,27 @@ test "a folder that can't be made exits with 1" with scenarios {
       == CommandResult { exit_code: 1, stderr: "pattern-square: \"plain\": it isn't a folder\n" }
   })
 }
+
+// Runs the command, and returns the answer letters that it prints.
+fn letters(arguments: Str) -> Text {
+  result = run_command(arguments)
+  expect result.exit_code == 0
+  result.stdout.lines().map(line => line.last_bytes(1)).join("")
+}
+
+test "medium with no named rule keeps the letters that tutors already have" with scenarios {
+  level = each("", "--level medium")
+  with_tool(() => {
+    expect run_command("out -n 5 --seed 7")
+      == CommandResult { stdout: "7-001 D\n7-002 C\n7-003 B\n7-004 D\n7-005 C\n" }
+    expect letters("out -n 20 --seed 7 {level}") == "DCBDCAHBGBEAACGGHFEA"
+
+    refusal = CommandResult { exit_code: 1, stderr: "pattern-square: 7-001-question.svg {taken}" }
+    expect run_command("out -n 20 --seed 7 --level easy") == refusal
+    expect run_command("out --seed 7 --count turn") == refusal
+
+    expect letters("out -n 4 --seed 12 {level}") == "HEBF"
+    expect run_command("out -n 1 --seed 9223372036854775807 {level}")
+      == CommandResult { stdout: "9223372036854775807-001 D\n" }
+  })
+}
