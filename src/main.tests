@@ -127,3 +127,20 @@ test "medium with no named rule keeps the letters that tutors already have" with
       == CommandResult { stdout: "9223372036854775807-001 D\n" }
   })
 }
+
+// By chance, 12 or more of 20 letters agree about once in a million times.
+test "one seed gives other answers at another level, or with another rule" with scenarios {
+  seed = each(7, 12)
+  (one, other) = each(
+    ("--level easy", "--level medium"),
+    ("--count sum", "--count overlay"),
+    ("--count sum", "--count turn"),
+    ("--count sum", "--shape increase"),
+    ("--count sum", "--shading same"),
+  )
+  with_tool(() => {
+    known = letters("one -n 20 --seed {seed} {one}")
+    answers = letters("other -n 20 --seed {seed} {other}")
+    expect List.filled_by(20, i => known[i] == answers[i]).count(agrees => agrees) < 12
+  })
+}
