@@ -1,7 +1,8 @@
-// Chooses which rules a question hides.
+// Turns what the tutor asks for into questions, and chooses which rules each one hides.
 import random { Rng }
 import ./maker { Plan }
 import ./panels { Feature }
+import ./questions { Question }
 import ./rules { Direction, Pattern, Rule, applies }
 import ./tracks { pick }
 
@@ -46,7 +47,7 @@ fn direction(edit rng: Rng, level: Level) -> Direction {
   }
 }
 
-pub fn Request.plan(self, edit rng: Rng) -> Plan {
+fn Request.plan(self, edit rng: Rng) -> Plan {
   shape = @shape else pick(edit rng, basic_patterns(@level))
   count = @count else pick(edit rng, count_patterns(@level))
   shading = @shading else pick(edit rng, basic_patterns(@level))
@@ -56,4 +57,12 @@ pub fn Request.plan(self, edit rng: Rng) -> Plan {
     Rule { feature: figures, pattern: count, direction: direction(edit rng, @level) },
     Rule { feature: :shading, pattern: shading.pattern, direction: direction(edit rng, @level) },
   ]
+}
+
+// Returns the question with this number, counting from 1, in the request's set for a seed.
+pub fn Request.question(self, seed: Int, number: Int) -> Question {
+  // Each question has its own stream, so asking for more leaves the earlier ones as they were.
+  var rng = random.stream(seed, number)
+  plan = @plan(edit rng)
+  maker.make(edit rng, plan)
 }

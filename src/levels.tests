@@ -1,4 +1,5 @@
 import random
+import ./choices { ChoiceIndex }
 import ./maker
 
 test "any request gives known rules, and a question with the patterns that it named" (
@@ -32,4 +33,77 @@ test "each level has its own rules, and only hard ones run down the columns" {
   expect seen_at(:medium) == "decrease increase one_of_each overlay rows same sum"
   expect seen_at(:hard)
     == "cancel columns common decrease difference erase increase one_of_each overlay rows sum turn"
+}
+
+fn answers(request: Request, seed: Int, count: Size) -> List<ChoiceIndex> {
+  List.filled_by(count, i => request.question(seed, i + 1).answer)
+}
+
+fn unnamed_or<T: Copy>(patterns: [T]) -> List<T?> {
+  var options: List<T?> = [none]
+  for pattern in patterns { options.push(pattern) }
+  options
+}
+
+fn all_requests() -> List<Request> {
+  var requests = List<Request>()
+  for level in Level.all {
+    for shape in unnamed_or(BasicPattern.all) {
+      for count in unnamed_or(Pattern.all) {
+        for shading in unnamed_or(BasicPattern.all) {
+          requests.push(Request { level, shape, count, shading })
+        }
+      }
+    }
+  }
+
+  requests
+}
+
+// The chance that any two of these sets agree in 20 of 32 answers is about one in 50,000.
+test "of all the requests, no two share their answers, and they agree one time in eight" {
+  set_time_limit(120s)
+  sets = all_requests().map(request => answers(request, 7, 32))
+  expect sets.size == 3 * 5 * 12 * 5
+
+  var pairs = 0, total = 0, most = 0
+  for i, one in sets {
+    for other in sets[..i] {
+      var agreed = 0
+      for at in 0..32 {
+        if one[at] == other[at] { agreed += 1 }
+      }
+
+      pairs += 1
+      total += agreed
+      most = max(most, agreed)
+    }
+  }
+
+  expect most < 20
+  expect 0.12 < F64(total) / F64(32 * pairs) < 0.13
+}
+
+// How many a student gets right who knows the best way to turn one set's letters into the other's.
+fn best_score(known: [ChoiceIndex], wanted: [ChoiceIndex]) -> Int {
+  var times = [[0; 8]; 8]
+  for i, letter in known { times[letter][wanted[i]] += 1 }
+  times.sum(row => row.max() else panic("a row has eight counts"))
+}
+
+// With hindsight, chance scores about 27 of 100, with a standard deviation of 2.
+test "one set's keys don't help with another, even with the letters swapped or moved along" (
+  one: Request,
+  other: Request,
+  seed: u32,
+  is_next_seed: Bool,
+) {
+  set_time_limit(120s)
+  if one == other and not is_next_seed { return }
+  known = answers(one, seed, 100)
+  wanted = answers(other, Int(seed) + (if is_next_seed { 1 } else { 0 }), 100)
+  for shift in 0..20 {
+    expect best_score(known[shift..], wanted) < 50
+    expect best_score(wanted[shift..], known) < 50
+  }
 }

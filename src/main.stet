@@ -3,12 +3,10 @@
 // Saves questions and their keys, and prints each one's answer.
 import cli
 import io
-import random
 import system
 import ./choices { letter }
 import ./key
 import ./levels { BasicPattern, Level, Request }
-import ./maker
 import ./rules { Pattern }
 import ./saving { Taken }
 import ./sheet
@@ -48,10 +46,7 @@ fn run(options: Options) {
 
   io.make_folders(folder)
   for number in 1..=options.questions {
-    // Each question has its own stream, so asking for more leaves the earlier ones as they were.
-    var rng = random.stream(seed, number)
-    plan = request.plan(edit rng)
-    question = maker.make(edit rng, plan)
+    question = request.question(seed, number)
     name = "{seed}-{number.zero_pad(3)}"
     page = sheet.draw(name, question.visible, question.choices)
     saving.save_pair(folder, name, page, key.draw(name, question))
