@@ -1,5 +1,12 @@
 # Notes
 
+## Open question about the spec
+- **May medium with no named rule change its letters for seeds that are huge?** Two of its seeds
+  that differ by 8709371129873690708 make the same questions, numbered one apart. Multiples of that
+  gap (modulo 2^64) move them further along. This breaks rule 7, but that request has to keep its
+  letters for every seed, so it stays. Seeds of up to twelve digits share no question among their
+  first million.
+
 ## What must always hold
 1. No question has two defensible answers: every known rule that fits the visible panels, along the
    rows or down the columns, predicts the same missing panel.
@@ -9,6 +16,10 @@
 4. The key tells the truth about the pictures on its question's sheet.
 5. The question's sheet doesn't give the answer away.
 6. A question that I've handed out never loses its key, or gets another question's key.
+7. The keys to one set of questions never give away the answers to a different set. If two runs
+   differ in the seed, the level or any named rule, their letters agree only by chance.
+8. The same seed and options make the same questions, and asking for more leaves the earlier ones
+   as they were.
 
 ## Other rules
 - A panel has 1 to 9 figures of one shape and one shading. Under a rule about their number, they
@@ -24,4 +35,5 @@
   rule, three break two and one breaks all three.
 - A wrong count is within two of the right one. A wrong arrangement adds, drops or moves one figure.
 - When shape and shading are both one of each, a shape doesn't always have the same shading.
-- With the same seed and options, asking for more questions leaves the earlier ones as they were.
+- Medium with no named rule, whether or not `--level medium` is written, keeps the letters that it
+  has always had for every seed. It keeps its pictures too, unless one would break rule 3.

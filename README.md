@@ -14,6 +14,9 @@ The second saves `7-001-question.svg`, `7-001-key.svg` and so on, and prints eac
 and answer. It never replaces a file: if a different one has the name, it stops and exits with 1, as
 it does if it can't save. A wrong command line exits with 2.
 
+One seed can serve for several sets, each in its own folder: another level or another named rule
+gives unrelated questions and answers.
+
 ## The rules
 Shape, count and shading each get a rule. `--level` (easy, medium or hard) chooses them, and
 `--shape`, `--count` and `--shading` name one yourself. Rules run along the rows, and on hard each
@@ -58,4 +61,7 @@ answer is drawn from them by lot, and only then is the square built to lead to i
 - That a question is always found, however many drafts are discarded.
 - That guessing from the choices alone is right one time in eight. Glancing at the square helps a
   little: picking the rarest features, or crossing out new ones, was right up to 23% of the time.
+- That one set's keys don't help with another. For one seed, all 900 mixes of level and named rules
+  are compared with each other. NOTES.md has an exception, for seeds of more than twelve digits.
+- That the same seed and options make the same questions.
 - That a failing disk, or two runs at once, leaves no question without its own key.

@@ -1,5 +1,6 @@
 // Turns what the tutor asks for into questions, and chooses which rules each one hides.
 import random { Rng }
+import xxh
 import ./maker { Plan }
 import ./panels { Feature }
 import ./questions { Question }
@@ -59,10 +60,20 @@ fn Request.plan(self, edit rng: Rng) -> Plan {
   ]
 }
 
+// Each question has its own stream, so asking for more leaves the earlier ones as they were. It
+// depends on the whole request, or one set's keys would give away the answers to another.
+fn Request.stream(self, seed: Int, number: Int) -> Rng {
+  // Tutors rely on this request keeping the questions that it has always made.
+  if self == (Request { level: :medium }) { return random.stream(seed, number) }
+
+  // Any change to this text gives every other request new questions.
+  named = "{@shape?.name else "-"} {@count?.name else "-"} {@shading?.name else "-"}"
+  random.new(xxh.xxh64("{seed} {number} {@level.name} {named}"))
+}
+
 // Returns the question with this number, counting from 1, in the request's set for a seed.
 pub fn Request.question(self, seed: Int, number: Int) -> Question {
-  // Each question has its own stream, so asking for more leaves the earlier ones as they were.
-  var rng = random.stream(seed, number)
+  var rng = @stream(seed, number)
   plan = @plan(edit rng)
   maker.make(edit rng, plan)
 }

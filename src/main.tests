@@ -144,3 +144,10 @@ test "one seed gives other answers at another level, or with another rule" with 
     expect List.filled_by(20, i => known[i] == answers[i]).count(agrees => agrees) < 12
   })
 }
+
+test "other requests keep their letters too, from one version to the next" with scenarios {
+  with_tool(() => {
+    expect letters("a -n 10 --seed 7 --level easy") == "FEEBEACGBA"
+    expect letters("b -n 10 --seed 7 --shape increase --count sum --shading same") == "CCFHGBCCCA"
+  })
+}
