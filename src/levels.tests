@@ -1,5 +1,5 @@
 import random
-import ./choices { ChoiceIndex }
+import ./choices { ChoiceIndex, letter }
 import ./maker
 
 test "any request gives known rules, and a question with the patterns that it named" (
@@ -87,7 +87,7 @@ test "of all the requests, no two share their answers, and they agree one time i
 // How many a student gets right who knows the best way to turn one set's letters into the other's.
 fn best_score(known: [ChoiceIndex], wanted: [ChoiceIndex]) -> Int {
   var times = [[0; 8]; 8]
-  for i, letter in known { times[letter][wanted[i]] += 1 }
+  for i, answer in known { times[answer][wanted[i]] += 1 }
   times.sum(row => row.max() else panic("a row has eight counts"))
 }
 
@@ -106,4 +106,15 @@ test "one set's keys don't help with another, even with the letters swapped or m
     expect best_score(known[shift..], wanted) < 50
     expect best_score(wanted[shift..], known) < 50
   }
+}
+
+test "a question whose first square gives its places away gets another, and keeps its letter" {
+  question = Request { level: :medium }.question(4711, 1887)
+  scores = question.choices.panels.map(
+    choice => question.visible.count(seen => seen.shape == choice.shape)
+      + question.visible.count(seen => seen.places == choice.places)
+      + question.visible.count(seen => seen.shading == choice.shading)
+  )
+  expect letter(question.answer) == "G"
+  expect scores.count(score => score >= scores[question.answer]) > 1
 }

@@ -1,5 +1,5 @@
 import random
-import ./panels { Shading, Shape, pips }
+import ./panels { Places, Shading, Shape, pips }
 
 const shapes: [Shape; 8] = [:star, :star, :star, :cross, :cross, :cross, :circle, :circle]
 const shadings: [Shading; 8] = [:white, :dotted, :black, :dotted, :black, :white, :black, :white]
@@ -88,4 +88,34 @@ test "the stated rules have to hold, and have to rule out every other choice" {
 test "an answer that looks most like the visible panels discards the draft" {
   unseen = Panel { shape: :square, places: pips[8], shading: :striped }
   expect draft(:sum, [1, 4, 5, 3, 3, 6, 2, 3], 5, unseen).check() fails :gameable
+}
+
+fn panel(shape: Shape, places: Places, shading: Shading) -> Panel {
+  Panel { shape, places, shading }
+}
+
+// Its count is no more common than the wrong choices' count, so only its places give it away.
+test "an answer that stands out by its places discards the draft" {
+  var rng = random.new(1)
+  right = panel(:square, 0b100_010_111, :dotted)
+  dealt = Choices.deal(edit rng, right, panel(:triangle, 0b100_011_101, :black))
+  expect Draft {
+    visible: [
+      panel(:pentagon, 0b000_010_010, :dotted),
+      panel(:hexagon, 0b000_000_110, :white),
+      panel(:hexagon, 0b000_010_110, :striped),
+      panel(:square, 0b100_010_101, :striped),
+      panel(:pentagon, 0b100_010_010, :dotted),
+      panel(:pentagon, 0b100_010_111, :white),
+      panel(:triangle, 0b100_010_101, :white),
+      panel(:square, 0b000_010_111, :striped),
+    ],
+    choices: dealt,
+    rules: [
+      Rule { feature: :shape, pattern: :decrease, direction: :columns },
+      Rule { feature: :places, pattern: :overlay, direction: :rows },
+      Rule { feature: :shading, pattern: :one_of_each, direction: :rows },
+    ],
+    answer: dealt.panels.find(right) else panic("it wasn't dealt"),
+  }.check() fails :gameable
 }
