@@ -1,5 +1,5 @@
 // A question, and the checks that a draft has to pass to become one.
-import ./choices { ChoiceIndex, Choices }
+import ./choices { ChoiceIndex, Choices, alike }
 import ./panels { Feature, Panel }
 import ./rules { Direction, Pattern, Rule, Visible, applies, obeys }
 
@@ -27,12 +27,27 @@ pub type Question {
   claim every choice in 0..8 {
     obeys_all(@rules, @visible, @choices.panels[choice]) == (choice == @answer)
   }
-  // Some wrong choice has as many features in common with the visible panels as the answer has.
-  claim any choice in 0..8 {
-    choice != @answer
-      and resemblance(@visible, @choices.panels[choice])
-        >= resemblance(@visible, @choices.panels[@answer])
+  // However a student counts the most common features among the visible panels, some wrong choice
+  // scores as much as the answer does.
+  claim every tally: Tally {
+    any choice in 0..8 {
+      choice != @answer
+        and score(tally, @visible, @choices.panels[choice])
+          >= score(tally, @visible, @choices.panels[@answer])
+    }
   }
+
+// What a student adds to the matches of shape and shading. Leaving out the shape, the shading or
+// both of these always gives a tie, since the choices come in every mix.
+type Tally = count | places | count_and_places
+
+spec fn score(tally: Tally, visible: Visible, panel: Panel) -> Int {
+  alike(visible, panel, :shape) + alike(visible, panel, :shading) + match tally {
+    :count => alike(visible, panel, :count)
+    :places => alike(visible, panel, :places)
+    :count_and_places => alike(visible, panel, :count) + alike(visible, panel, :places)
+  }
+}
 
 spec fn obeys_all(stated: [Rule], visible: Visible, panel: Panel) -> Bool {
   every rule in stated { obeys(rule, visible, panel.value(rule.feature)) }

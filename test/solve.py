@@ -8,6 +8,7 @@ import re
 import subprocess
 import xml.etree.ElementTree as xml
 from collections import Counter
+from itertools import combinations
 
 SHAPES = {0: "circle", 3: "triangle", 4: "square", 5: "pentagon", 6: "hexagon", 10: "star", 12: "cross"}
 SHADINGS = ["white", "dotted", "striped", "cross-hatched", "black"]
@@ -17,6 +18,7 @@ PLACES = [
     ["bottom left", "bottom middle", "bottom right"],
 ]
 FEATURES = ["shape", "count", "places", "shading"]
+TALLIES = [features for size in range(1, 5) for features in combinations(FEATURES, size)]
 LINES = {"row": [(0, 1, 2), (3, 4, 5), (6, 7, 8)], "column": [(0, 3, 6), (1, 4, 7), (2, 5, 8)]}
 
 
@@ -206,9 +208,9 @@ def check_question(name, printed):
 
     letter = solve(visible, choices)
     assert letter == printed
-    for features in [FEATURES, ["shape", "count", "shading"], *([f] for f in FEATURES)]:
+    for features in TALLIES:
         assert favorites(choices, choices.values(), features) == set(choices)
-    assert favorites(choices, visible, ["shape", "count", "shading"]) != {letter}
+        assert favorites(choices, visible, features) != {letter}, features
     return check_key(xml.parse(f"out/{name}-key.svg").getroot(), visible, choices, letter)
 
 
