@@ -12,7 +12,8 @@
    rows or down the columns, predicts the same missing panel.
 2. Exactly one choice is right, and each of the others breaks a rule that the key states.
 3. Picking the choice with the most common features never singles out the answer, whether they're
-   counted among the choices or among the eight visible panels.
+   counted among the choices or among the eight visible panels. That holds for shape, count and
+   shading, for shape, places and shading, and for all four.
 4. The key tells the truth about the pictures on its question's sheet.
 5. The question's sheet doesn't give the answer away.
 6. A question that I've handed out never loses its key, or gets another question's key.

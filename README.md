@@ -51,8 +51,8 @@ answer is drawn from them by lot, and only then is the square built to lead to i
 **Checked on every question,** with a proof that no question can exist without these being true:
 - Every known rule that fits the visible panels, by rows or by columns, predicts the answer.
 - The answer obeys the key's three rules, and each other choice breaks at least one.
-- The answer is never the one choice whose shape, count and shading are most common among the
-  visible panels.
+- The answer is never the one choice whose features are most common among the visible panels,
+  whether you add up shape, count and shading, or shape, places and shading, or all four.
 
 **Only tested:**
 - What the proofs take as given: the table of known rules, a panel's features, and the quarter turn.

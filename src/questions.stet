@@ -53,11 +53,33 @@ spec fn obeys_all(stated: [Rule], visible: Visible, panel: Panel) -> Bool {
   every rule in stated { obeys(rule, visible, panel.value(rule.feature)) }
 }
 
-// How many times one of the visible panels shares this panel's shape, count or shading.
-fn resemblance(visible: Visible, panel: Panel) -> Int {
-  visible.count(seen => seen.shape == panel.shape)
-    + visible.count(seen => seen.value(:count) == panel.value(:count))
-    + visible.count(seen => seen.shading == panel.shading)
+// How many times one of the visible panels shares a feature that's tallied with this panel.
+fn resemblance(tally: Tally, visible: Visible, panel: Panel) -> Int {
+  claim result == score(tally, visible, panel)
+
+  var total = sightings(visible, panel, :shape) + sightings(visible, panel, :shading)
+  if tally != :places { total += sightings(visible, panel, :count) }
+  if tally != :count { total += sightings(visible, panel, :places) }
+  total
+}
+
+fn sightings(visible: Visible, panel: Panel, feature: Feature) -> Int {
+  visible.count(seen => seen.value(feature) == panel.value(feature))
+}
+
+// Whether the answer is the only choice with the top score.
+fn stands_out(tally: Tally, visible: Visible, panels: [Panel; 8], answer: ChoiceIndex) -> Bool {
+  claim result == every choice in 0..8 {
+    choice == answer
+      or score(tally, visible, panels[choice]) < score(tally, visible, panels[answer])
+  }
+
+  to_match = resemblance(tally, visible, panels[answer])
+  for choice, panel in panels {
+    if choice != answer and resemblance(tally, visible, panel) >= to_match { return false }
+  }
+
+  true
 }
 
 fn is_broken(rule: Rule, visible: Visible, panel: Panel) -> Bool {
@@ -101,14 +123,9 @@ pub fn Draft.check(self) -> Question {
     if is_right != (choice == @answer) { fail Flaw.not_one_right }
   }
 
-  to_match = resemblance(@visible, answer)
-  for choice, panel in panels {
-    if choice != @answer and resemblance(@visible, panel) >= to_match {
-      return Question { visible: @visible, choices: @choices, rules: @rules, answer: @answer }
-    }
-  }
+  if Tally.all.any(tally => stands_out(tally, @visible, panels, @answer)) { fail Flaw.gameable }
 
-  fail Flaw.gameable
+  Question { visible: @visible, choices: @choices, rules: @rules, answer: @answer }
 }
 
 pub fn Question.missing_panel(self) -> Panel { @choices.panels[@answer] }
