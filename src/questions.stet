@@ -37,8 +37,8 @@ pub type Question {
     }
   }
 
-// What a student adds to the matches of shape and shading. Leaving out the shape, the shading or
-// both of these always gives a tie, since the choices come in every mix.
+// What a student counts along with shape and shading. Counting less always gives a tie, since the
+// choices come in every mix.
 type Tally = count | places | count_and_places
 
 spec fn score(tally: Tally, visible: Visible, panel: Panel) -> Int {
@@ -53,7 +53,7 @@ spec fn obeys_all(stated: [Rule], visible: Visible, panel: Panel) -> Bool {
   every rule in stated { obeys(rule, visible, panel.value(rule.feature)) }
 }
 
-// How many times one of the visible panels shares a feature that's tallied with this panel.
+// How many times one of the visible panels matches this one in a feature that the tally counts.
 fn resemblance(tally: Tally, visible: Visible, panel: Panel) -> Int {
   claim result == score(tally, visible, panel)
 
