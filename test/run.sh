@@ -15,3 +15,18 @@ set -eu
 # Medium with no named rule keeps the very files that tutors already have.
 "$PROGRAM" kept -n 99 --seed 4711 > /dev/null
 [ "$(cat kept/*-question.svg kept/*-key.svg | cksum)" = "2193864959 2721770" ]
+
+# So does every other request, or a key that's been lost couldn't be made again.
+for level in easy medium hard; do
+  for shape in "" same one-of-each increase decrease; do
+    for count in "" same one-of-each increase decrease sum difference overlay cancel common erase turn; do
+      for shading in "" same one-of-each increase decrease; do
+        "$PROGRAM" one --seed 4711 --level $level \
+          ${shape:+--shape $shape} ${count:+--count $count} ${shading:+--shading $shading}
+        cat one/*-question.svg one/*-key.svg
+        rm -r one
+      done
+    done
+  done
+done > every-request
+[ "$(cksum < every-request)" = "3579296223 25130892" ]
