@@ -5,10 +5,11 @@ This shares no code with the program. It sees only what a student and a tutor wo
 """
 import os
 import re
+import shutil
 import subprocess
 import xml.etree.ElementTree as xml
-from collections import Counter
-from itertools import combinations
+from collections import defaultdict
+from itertools import combinations, product
 
 SHAPES = {0: "circle", 3: "triangle", 4: "square", 5: "pentagon", 6: "hexagon", 10: "star", 12: "cross"}
 SHADINGS = ["white", "dotted", "striped", "cross-hatched", "black"]
@@ -154,18 +155,20 @@ WORDINGS = {
 
 
 def check_sentences(feature, words, square):
-    direction = re.match(r"Along each (row)|Down each (column)", words)
-    lines = lines_of([panel[feature] for panel in square], direction[direction.lastindex])
+    """Returns the rule that the words state, by its name on the command line, and its direction."""
+    direction = {"Along each row": "row", "Down each column": "column"}[words.split(",")[0]]
+    lines = lines_of([panel[feature] for panel in square], direction)
     [(match, rule)] = [(m, rule) for w, rule in WORDINGS.items() if (m := re.search(w, words))]
     assert RULES[feature][rule](lines), words
     if rule == "steady":
         assert steps(lines) == {int(match[1]) * (1 if match.lastgroup == "up" else -1)}, words
+        rule = "increase" if match.lastgroup == "up" else "decrease"
     if rule == "one of each":
         assert listed([named(feature, value) for value in sorted(lines[0])]) in words, words
     a, b, c = (named(feature, value) for value in lines[2])
     assert words.endswith(f" {c}."), words
     assert rule == "same" or feature == "places" or f" has {a} and then {b}, so" in words, words
-    return rule
+    return rule.replace(" ", "-"), direction
 
 
 def fault(feature, has, needs):
@@ -197,7 +200,7 @@ def check_key(key, visible, choices, letter):
         else:
             assert summary.startswith(f"{each} breaks {len(faults)} rule") and faults
             assert " ".join(lines) == " ".join(faults)
-    return stated.values()
+    return list(stated.values())
 
 
 def check_question(name, printed):
@@ -214,15 +217,58 @@ def check_question(name, printed):
     return check_key(xml.parse(f"out/{name}-key.svg").getroot(), visible, choices, letter)
 
 
-seen = Counter()
-for seed, level in enumerate(["easy", "medium", "hard"]):
-    command = [os.environ["PROGRAM"], "out", "-n", "500", "--seed", str(seed), "--level", level]
-    answers = subprocess.run(command, check=True, stdout=subprocess.PIPE, text=True).stdout.splitlines()
-    assert len(answers) == 500
+# Asking for questions. These are the rules that README.md promises at each level.
+
+BASIC = ["same", "one-of-each", "increase", "decrease"]
+OVERLAYS = ["overlay", "cancel", "common", "erase"]
+OPTIONS = {"shape": BASIC, "count": [*BASIC, "sum", "difference", *OVERLAYS, "turn"], "shading": BASIC}
+LEVELS = {
+    "easy": (BASIC[:2], ["one-of-each", "increase", "decrease"], BASIC[:2]),
+    "medium": (BASIC, ["increase", "decrease", "sum", "overlay"], BASIC),
+    "hard": (BASIC[1:], ["sum", "difference", *OVERLAYS, "turn"], BASIC[1:]),
+}
+
+
+def sit(count, seed, level, names=(None, None, None)):
+    """Checks a set of questions, and returns the rules that their keys state for each option."""
+    arguments = ["out", "-n", str(count), "--seed", str(seed), "--level", level]
+    for option, name in zip(OPTIONS, names):
+        arguments += [f"--{option}", name] if name else []
+    run = subprocess.run([os.environ["PROGRAM"], *arguments], check=True, stdout=subprocess.PIPE, text=True)
+    answers = run.stdout.splitlines()
+    assert len(answers) == count
+
+    stated = defaultdict(set)
     for line in answers:
         try:
-            seen.update(check_question(*line.split()))
+            for option, rule in zip(OPTIONS, check_question(*line.split()), strict=True):
+                stated[option].add(rule)
         except Exception:
-            print(f"question {line} failed")
+            print(f"question {line} failed, from: {' '.join(arguments)}")
             raise
-assert set(seen) == set(NUMBERS) | set(SETS), seen
+    shutil.rmtree("out")
+    return stated
+
+
+def promised(level, names=(None, None, None)):
+    directions = list(LINES) if level == "hard" else ["row"]
+    return {
+        option: set(product([name] if name else rules, directions))
+        for option, name, rules in zip(OPTIONS, names, LEVELS[level])
+    }
+
+
+# Each level has all of its rules, and no others.
+for seed, level in enumerate(LEVELS):
+    assert sit(500, seed, level) == promised(level), level
+
+# So does each named rule, in both directions.
+for option, rules in OPTIONS.items():
+    for rule in rules:
+        names = [rule if each == option else None for each in OPTIONS]
+        assert sit(30, 3, "hard", names)[option] == promised("hard", names)[option], names
+
+# Every mix of a level and named rules keeps to them.
+for level, *names in product(LEVELS, *([None, *rules] for rules in OPTIONS.values())):
+    stated = sit(1, 4, level, names)
+    assert all(stated[option] <= rules for option, rules in promised(level, names).items()), (level, names)
