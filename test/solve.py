@@ -48,10 +48,17 @@ def read_panel(element):
     return {"shape": corners, "count": len(places), "places": places, "shading": shading}
 
 
-def read_square(page):
+def cells(page):
     [square] = groups(page, "square")
-    cells = sorted(square, key=lambda cell: offset(cell)[::-1])
-    return [read_panel(cell) for cell in cells if groups(cell, "panel")]
+    return sorted(square, key=lambda cell: offset(cell)[::-1])
+
+
+def read_square(page):
+    return [read_panel(cell) for cell in cells(page) if groups(cell, "panel")]
+
+
+def is_framed(element):
+    return any(part.get("stroke") not in (None, "black") for part in element.iter())
 
 
 # The rules. Each takes the three lines of a finished square.
@@ -152,6 +159,12 @@ WORDINGS = {
     "except where the second": "erase",
     "quarter turn clockwise": "turn",
 }
+SUBJECTS = (
+    dict.fromkeys(["shape", "side", *(f"a {shape}" for shape in SHAPES.values())], "shape")
+    | dict.fromkeys(["count", "number of figures"], "count")
+    | dict.fromkeys(["figures at", "arrangement"], "places")
+    | dict.fromkeys(["shading", *SHADINGS], "shading")
+)
 
 
 def check_sentences(feature, words, square):
@@ -160,6 +173,10 @@ def check_sentences(feature, words, square):
     lines = lines_of([panel[feature] for panel in square], direction)
     [(match, rule)] = [(m, rule) for w, rule in WORDINGS.items() if (m := re.search(w, words))]
     assert RULES[feature][rule](lines), words
+    assert set(re.findall(r"\b(?:row|column)\b", words)) == {direction}, words
+    assert {SUBJECTS[word] for word in SUBJECTS if word in words} == {feature}, words
+    if rule == "steady" and feature == "shading":
+        assert f"(light to dark: {', '.join(SHADINGS)})" in words, words
     if rule == "steady":
         assert steps(lines) == {int(match[1]) * (1 if match.lastgroup == "up" else -1)}, words
         rule = "increase" if match.lastgroup == "up" else "decrease"
@@ -180,10 +197,11 @@ def fault(feature, has, needs):
     return f"Places: an extra figure at the {extra}." if extra else f"Places: no figure at the {lacking}."
 
 
-def check_key(key, visible, choices, letter):
+def check_key(key, name, visible, choices, letter):
     answer = choices[letter]
-    assert texts(key)[0] == f"The answer is {letter}"
+    assert texts(key)[:2] == [f"The answer is {letter}", f"Key to question {name}"]
     assert read_square(key) == visible + [answer]
+    assert [is_framed(cell) for cell in cells(key)] == [False] * 8 + [True]
 
     stated = {}
     for title, *lines in map(texts, groups(key, "rule")):
@@ -194,13 +212,48 @@ def check_key(key, visible, choices, letter):
         summary, *lines = texts(element)
         faults = [fault(f, choice[f], answer[f]) for f in stated if choice[f] != answer[f]]
         assert read_panel(element) == choice
+        assert is_framed(element) == (each == letter)
         assert len(lines) <= 5, "the text runs past its picture"
         if each == letter:
             assert summary == f"{each} is right"
         else:
             assert summary.startswith(f"{each} breaks {len(faults)} rule") and faults
             assert " ".join(lines) == " ".join(faults)
-    return list(stated.values())
+    return stated
+
+
+# The other rules in NOTES.md.
+
+PIPS = [
+    "... .o. ...", "o.. ... ..o", "o.. .o. ..o", "o.o ... o.o", "o.o .o. o.o",
+    "o.o o.o o.o", "o.o ooo o.o", "ooo o.o ooo", "ooo ooo ooo",
+]
+DRAWINGS = {}
+
+
+def check_gives_nothing_away(sheet, name):
+    """Equal panels are always drawn alike, and the rest of every sheet is the same but for its name."""
+    for panel in groups(sheet, "panel"):
+        drawing = [(part.tag, dict(part.attrib), part.text, part.tail) for part in panel.iter()]
+        assert DRAWINGS.setdefault(tuple(read_panel(panel).values()), drawing) == drawing
+        panel.clear()
+    rest = xml.tostring(sheet, "unicode").replace(f"Question {name}", "Question")
+    assert DRAWINGS.setdefault("sheet", rest) == rest, "this sheet has something that others don't"
+
+
+def check_fairness(visible, choices, answer, stated):
+    breaks = [sum(choice[f] != answer[f] for f in stated) for choice in choices]
+    assert sorted(breaks) == [0, 1, 1, 1, 2, 2, 2, 3]
+    if "count" in stated:
+        assert all(abs(choice["count"] - answer["count"]) <= 2 for choice in choices)
+        for panel in [*visible, *choices]:
+            pips = PIPS[panel["count"] - 1]
+            assert panel["places"] == {divmod(i, 4) for i, mark in enumerate(pips) if mark == "o"}
+    else:
+        for choice in choices:
+            assert len(choice["places"] - answer["places"]) <= 1 >= len(answer["places"] - choice["places"])
+    if stated["shape"][0] == stated["shading"][0] == "one-of-each":
+        assert len({(panel["shape"], panel["shading"]) for panel in visible}) > 3
 
 
 def check_question(name, printed):
@@ -208,13 +261,17 @@ def check_question(name, printed):
     visible = read_square(sheet)
     choices = {texts(g)[0]: read_panel(g) for g in groups(sheet, "choice")}
     assert len(visible) == 8 and "".join(choices) == "ABCDEFGH"
+    assert texts(cells(sheet)[8]) == ["?"] and texts(sheet)[1].startswith(f"Question {name}.")
+    check_gives_nothing_away(sheet, name)
 
     letter = solve(visible, choices)
     assert letter == printed
     for features in TALLIES:
         assert favorites(choices, choices.values(), features) == set(choices)
         assert favorites(choices, visible, features) != {letter}, features
-    return check_key(xml.parse(f"out/{name}-key.svg").getroot(), visible, choices, letter)
+    stated = check_key(xml.parse(f"out/{name}-key.svg").getroot(), name, visible, choices, letter)
+    check_fairness(visible, choices.values(), choices[letter], stated)
+    return stated.values()
 
 
 # Asking for questions. These are the rules that README.md promises at each level.
