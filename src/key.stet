@@ -3,9 +3,18 @@
 import markup
 import unicode/wrapping
 import ./choices { ChoiceIndex, letter }
+import ./panels { Panel }
 import ./pictures { at, heading, text }
 import ./questions { Question }
+import ./rules { Rule, Visible }
 import ./sentences
+
+// The rules stand to the right of the square. A line divides both from two columns of choices.
+const rules_left = 436
+const rules_top = 154
+const dividing_line = 540
+const choice_width = 376
+const choice_height = 140
 
 // An SVG can't measure its text, so lines are wrapped at a cautious number of characters.
 fn wrapped(words: Str, characters: Int) -> List<Text> {
@@ -17,12 +26,11 @@ fn finished_square(question: Question) -> Html {
   pictures.scaled(0.7, pictures.square(question.visible.map(pictures.panel) + [answer]))
 }
 
-fn rules_column(question: Question) -> Html {
+fn rules_column(stated: [Rule], visible: Visible, answer: Panel) -> Html {
   var paragraphs = List<Html>(), y = 0
-  for rule in question.rules {
+  for rule in stated {
     var lines: List<Html> = [heading(0, y, 17, sentences.title(rule.feature))]
-    words = sentences.explain(rule, question.visible, question.missing_panel())
-    for line in wrapped(words, 48) {
+    for line in wrapped(sentences.explain(rule, visible, answer), 48) {
       y += 20
       lines.push(text(0, y, 15, line))
     }
@@ -48,20 +56,24 @@ fn verdict(question: Question, choice: ChoiceIndex) -> (Text, List<Text>) {
   )
 }
 
+fn verdict_lines(summary: Str, faults: [Text]) -> Html {
+  var lines: List<Html> = [heading(124, 16, 17, summary)], y = 18
+  for fault in faults {
+    for line in wrapped(fault, 36) {
+      y += 18
+      lines.push(text(124, y, 14, line))
+    }
+  }
+
+  Html.join(lines)
+}
+
 fn choice_row(question: Question, choice: ChoiceIndex) -> Html {
   var picture = pictures.panel(question.choices.panels[choice])
   if choice == question.answer { picture.add(pictures.highlight()) }
 
   (summary, faults) = verdict(question, choice)
-  var parts: List<Html> = [pictures.scaled(0.7, picture), heading(124, 16, 17, summary)], y = 18
-  for fault in faults {
-    for line in wrapped(fault, 36) {
-      y += 18
-      parts.push(text(124, y, 14, line))
-    }
-  }
-
-  "<g class=\"choice\">{parts}</g>"
+  "<g class=\"choice\">{pictures.scaled(0.7, picture)}{verdict_lines(summary, faults)}</g>"
 }
 
 pub fn draw(name: Str, question: Question) -> Text {
@@ -69,11 +81,17 @@ pub fn draw(name: Str, question: Question) -> Text {
     heading(60, 76, 28, "The answer is {letter(question.answer)}"),
     text(60, 106, 16, "Key to question {name}"),
     at(60, 140, finished_square(question)),
-    at(436, 154, rules_column(question)),
-    pictures.rule_across(540),
+    at(
+      rules_left,
+      rules_top,
+      rules_column(question.rules, question.visible, question.missing_panel()),
+    ),
+    pictures.rule_across(dividing_line),
   ]
   for choice in 0..8 {
-    parts.push(at(60 + choice % 2 * 376, 576 + choice / 2 * 140, choice_row(question, choice)))
+    left = 60 + choice % 2 * choice_width
+    top = 576 + choice / 2 * choice_height
+    parts.push(at(left, top, choice_row(question, choice)))
   }
 
   pictures.page("Key to question {name}", parts)

@@ -1,6 +1,6 @@
 // Squares for tests, written out by hand.
 import ./panels { Feature, Panel, Places, Value }
-import ./rules { Visible }
+import ./rules { Direction, Pattern, Rule, Visible }
 
 pub fn white_circles(places: Places) -> Panel { Panel { shape: :circle, places, shading: :white } }
 
@@ -13,3 +13,14 @@ pub fn with_values(feature: Feature, values: [Value; 8]) -> Visible {
 
 pub fn with_places(places: [Value; 8]) -> Visible { with_values(:places, places) }
 pub fn with_counts(counts: [Value; 8]) -> Visible { with_values(:count, counts) }
+
+// Every rule that a question can give to a feature.
+pub fn askable_rules(feature: Feature) -> List<Rule> {
+  patterns: List<Pattern> = match feature {
+    :shape | :shading => [:same, :one_of_each, :increase, :decrease]
+    :count => [:same, :one_of_each, :increase, :decrease, :sum, :difference]
+    :places => [:overlay, :cancel, :common, :erase, :turn]
+  }
+
+  patterns.flat_map(pattern => Direction.all.map(direction => Rule { feature, pattern, direction }))
+}

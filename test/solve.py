@@ -9,7 +9,7 @@ import shutil
 import subprocess
 import xml.etree.ElementTree as xml
 from collections import defaultdict
-from itertools import combinations, product
+from itertools import combinations, pairwise, product
 
 SHAPES = {0: "circle", 3: "triangle", 4: "square", 5: "pentagon", 6: "hexagon", 10: "star", 12: "cross"}
 SHADINGS = ["white", "dotted", "striped", "cross-hatched", "black"]
@@ -202,6 +202,12 @@ def check_key(key, name, visible, choices, letter):
     assert texts(key)[:2] == [f"The answer is {letter}", f"Key to question {name}"]
     assert read_square(key) == visible + [answer]
     assert [is_framed(cell) for cell in cells(key)] == [False] * 8 + [True]
+
+    [divider] = [part for part in key if part.tag.endswith("}line")]
+    [column] = [part for part in key if groups(part, "rule")]
+    baselines = [offset(column)[1] + int(line.get("y")) for rule in column for line in rule]
+    assert all(below - above >= 15 for above, below in pairwise(baselines)), "the lines overlap"
+    assert baselines[-1] + 4 < int(divider.get("y1")), "the rules run into the dividing line"
 
     stated = {}
     for title, *lines in map(texts, groups(key, "rule")):
