@@ -24,3 +24,14 @@ pub fn askable_rules(feature: Feature) -> List<Rule> {
 
   patterns.flat_map(pattern => Direction.all.map(direction => Rule { feature, pattern, direction }))
 }
+
+// Whether something works ten times in no more than ten times `odds` tries.
+pub fn is_at_least_one_in(odds: Int, works: fn() -> Bool) -> Bool {
+  var wins = 0
+  for _ in 0..10 * odds {
+    if works() { wins += 1 }
+    if wins == 10 { return true }
+  }
+
+  false
+}

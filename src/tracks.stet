@@ -136,21 +136,40 @@ fn is_good(rule: Rule, lines: [Line; 3]) -> Bool {
     and Set.of(lines).size >= (if is_run_of_shapes { 2 } else { 3 })
 }
 
+// One try of `invent`'s. `ends` is all of the rule's endings.
+fn try_to_invent(
+  edit rng: Rng,
+  rule: Rule,
+  ends: [Value],
+  end: Value,
+  to_show: Value?,
+) -> [Value; 8]? {
+  lines = propose_lines(edit rng, rule, ends, end)
+  if not is_good(rule, lines) { return none }
+  if to_show is some(value) and not lines.any(line => line.has(value)) { return none }
+
+  [a, b, c] = lines
+  match rule.direction {
+    :rows => [a[0], a[1], a[2], b[0], b[1], b[2], c[0], c[1]]
+    :columns => [a[0], b[0], c[0], a[1], b[1], c[1], a[2], b[2]]
+  }
+}
+
+// In every case, a test finds that at least one try in twenty works. So only a bug uses these
+// up.
+const max_tries = 2_000
+
 // Returns the eight visible values, in reading order, of a square that obeys the rule and ends in
 // `end`. If there's a value `to_show`, it's among them.
 pub fn invent(edit rng: Rng, rule: Rule, end: Value, to_show: Value?) -> [Value; 8] {
   require endings(rule).has(end)
   require if to_show is some(value) { endings(rule).has(value) and value != end }
+  claim terminates
 
   ends = endings(rule)
-  loop {
-    lines = propose_lines(edit rng, rule, ends, end)
-    if not is_good(rule, lines) { continue }
-    if to_show is some(value) and not lines.any(line => line.has(value)) { continue }
-    [a, b, c] = lines
-    return match rule.direction {
-      :rows => [a[0], a[1], a[2], b[0], b[1], b[2], c[0], c[1]]
-      :columns => [a[0], b[0], c[0], a[1], b[1], c[1], a[2], b[2]]
-    }
+  for _ in 0..max_tries {
+    if try_to_invent(edit rng, rule, ends, end, to_show) is some(values) { return values }
   }
+
+  panic("no square under this rule has this ending")
 }

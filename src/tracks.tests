@@ -1,5 +1,5 @@
 import ./rules { Direction, Pattern }
-import ./squares { with_values }
+import ./squares { askable_rules, is_at_least_one_in, with_values }
 
 fn expect_leads_to(edit rng: Rng, rule: Rule, end: Value, to_show: Value?) -> [Value; 8] {
   values = invent(edit rng, rule, end, to_show)
@@ -41,4 +41,27 @@ test "the two endings that are offered differ by one figure" (seed: Int) {
   (a, b) =
     pick_two_endings(edit rng, Rule { feature: :places, pattern: :overlay, direction: :rows })
   expect (a ^ b).count_ones() == (if a.count_ones() == b.count_ones() { 2 } else { 1 })
+}
+
+// At that rate, the chance that all of `max_tries` fail is below 10^-43.
+test "for every rule, ending and decoy, at least one try in twenty works" {
+  set_time_limit(120s)
+  rule = each(Feature.all.flat_map(askable_rules))
+  ends = endings(rule)
+  var rng = random.new(1)
+  for end in ends {
+    var wishes: List<Value?> = [none]
+    if rule.feature != :places {
+      for decoy in ends.filter(other => is_near(rule.feature, end, other)) { wishes.push(decoy) }
+    }
+
+    for to_show in wishes {
+      expect is_at_least_one_in(
+        20,
+        () => try_to_invent(edit rng, rule, ends, end, to_show) is not none,
+      )
+    }
+  }
+
+  expect max_tries >= 100 * 20
 }
