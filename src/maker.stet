@@ -1,6 +1,6 @@
 // Makes a question for a plan of three rules.
 import random { Rng }
-import ./choices { Choices }
+import ./choices { ChoiceIndex, Choices }
 import ./panels { Panel, Value }
 import ./questions { Draft, Question }
 import ./rules { Rule, Visible }
@@ -29,14 +29,20 @@ fn deal_choices(edit rng: Rng, plan: Plan) -> Choices {
 // hardly ever recur, so neither trick works on them.
 fn shows_decoy(edit rng: Rng, rule: Rule) -> Bool { rule.feature != :places and rng.below(4) == 0 }
 
+// Returns one feature's visible values. `end` is the answer's, and `decoy` is the other one
+// offered.
+fn invent_track(edit rng: Rng, rule: Rule, end: Value, decoy: Value) -> [Value; 8] {
+  to_show: Value? = if shows_decoy(edit rng, rule) { decoy } else { none }
+  tracks.invent(edit rng, rule, end, to_show)
+}
+
 fn invent_square(edit rng: Rng, plan: Plan, dealt: Choices, answer: Panel) -> Visible {
   var visible = [blank; 8]
   for rule in plan {
     end = answer.value(rule.feature)
     wrong = dealt.panels.first_where(panel => panel.value(rule.feature) != end)
       else panic("the choices offer two values of each feature")
-    to_show: Value? = if shows_decoy(edit rng, rule) { wrong.value(rule.feature) } else { none }
-    values = tracks.invent(edit rng, rule, end, to_show)
+    values = invent_track(edit rng, rule, end, wrong.value(rule.feature))
     for i, value in values { visible[i] = visible[i].having(rule.feature, value) }
   }
 
@@ -52,13 +58,17 @@ fn is_in_lockstep(plan: Plan, visible: Visible) -> Bool {
     and Set.of(visible.map(panel => (panel.shape, panel.shading))).size == 3
 }
 
-// The choices come first, then the answer is drawn from them by lot, and only then is a square made
-// to lead to it. So nothing about the choices says which is right. A discarded draft mustn't deal
-// or draw again, or the answers whose squares are easier to make would turn up more often.
-pub fn make(edit rng: Rng, plan: Plan) -> Question {
-  dealt = deal_choices(edit rng, plan)
-  answer = rng.below(8)
-  loop {
+// In every case, tests find that at least one draft in 1,000 passes. So only a bug uses these up.
+const max_drafts = 100_000
+
+// Builds a square that leads to one of the choices.
+fn lead_to(edit rng: Rng, plan: Plan, dealt: Choices, answer: ChoiceIndex) -> Question {
+  // A discarded draft doesn't deal or draw again, or the answers whose squares are easier to make
+  // would turn up more often.
+  claim result.choices.panels == dealt.panels and result.answer == answer
+  claim result.rules == plan
+
+  for _ in 0..max_drafts {
     visible = invent_square(edit rng, plan, dealt, dealt.panels[answer])
     if is_in_lockstep(plan, visible) { continue }
     return Draft { visible, choices: dealt, rules: plan, answer }.check() catch flaw {
@@ -68,4 +78,17 @@ pub fn make(edit rng: Rng, plan: Plan) -> Question {
       }
     }
   }
+
+  panic("every square that leads to this answer is discarded")
+}
+
+// The choices come first, then the answer is drawn from them by lot, and only then is a square made
+// to lead to it. So nothing about the choices says which is right.
+pub fn make(edit rng: Rng, plan: Plan) -> Question {
+  claim terminates
+  claim result.rules == plan
+
+  dealt = deal_choices(edit rng, plan)
+  answer = rng.below(8)
+  lead_to(edit rng, plan, dealt, answer)
 }

@@ -1,6 +1,7 @@
 import random
 import ./panels { Feature }
 import ./rules { Direction, Pattern, applies }
+import ./squares { askable_rules, is_at_least_one_in, with_values }
 
 fn plan(shape: Pattern, figures: Pattern, shading: Pattern, direction: Direction) -> Plan {
   feature: Feature = if applies(figures, :count) { :count } else { :places }
@@ -29,6 +30,103 @@ test "a plan of three steady changes always finds a square" {
   var rng = random.new(7)
   rules = plan(pattern, pattern, pattern, :rows)
   for _ in 0..300 { expect make(edit rng, rules).rules == rules }
+}
+
+// A rule, with the answer's value of its feature and the other value that the choices offer.
+data Offer { rule: Rule, end: Value, decoy: Value }
+
+fn all_offers(feature: Feature) -> List<Offer> {
+  askable_rules(feature).flat_map(rule => {
+    ends = tracks.endings(rule)
+    ends.flat_map(end => {
+      decoys = ends.filter(other => tracks.is_near(feature, end, other))
+
+      // A wrong set of places is never shown on purpose, so one of them stands for all.
+      used = if feature == :places { decoys[..1] } else { decoys[..] }
+      used.map(decoy => Offer { rule, end, decoy })
+    })
+  })
+}
+
+// Whether no known rule about this track's feature disagrees with its ending.
+fn is_clear(offer: Offer, values: [Value; 8]) -> Bool {
+  feature = offer.rule.feature
+  visible = with_values(feature, values)
+  answer = blank.having(feature, offer.end)
+  shown: List<Feature> = if feature is :count | :places { [:count, :places] } else { [feature] }
+  shown.all(other => Pattern.all.all(pattern => Direction.all.all(direction => {
+    predicted = Rule { feature: other, pattern, direction }.predict(visible)
+    not applies(pattern, other) or predicted is none or predicted == answer.value(other)
+  })))
+}
+
+fn invent_for(edit rng: Rng, offer: Offer) -> [Value; 8] {
+  invent_track(edit rng, offer.rule, offer.end, offer.decoy)
+}
+
+// A draft's three tracks are drawn separately, and it passes if each does what one of the next
+// three tests asks. So for any plan and choices, at least one draft in 1,000 passes, and the chance
+// that all of `max_drafts` fail is below 10^-43.
+test "one shape track in ten is clear, and has the decoy at least as often as the answer" {
+  var rng = random.new(1)
+  for offer in all_offers(:shape) {
+    expect is_at_least_one_in(10, () => {
+      values = invent_for(edit rng, offer)
+      is_clear(offer, values)
+        and values.count(value => value == offer.decoy) >= values.count(value => value == offer.end)
+    })
+  }
+
+  expect max_drafts >= 100 * 1000
+}
+
+test "one track of counts or places in ten is clear" {
+  set_time_limit(120s)
+  var rng = random.new(1)
+  for offer in all_offers(each(Feature.count, :places)) {
+    expect is_at_least_one_in(10, () => is_clear(offer, invent_for(edit rng, offer)))
+  }
+}
+
+test "one shading track in ten is clear, and out of step with the shapes" {
+  // These are the only two ways to lay out one of each, but for the names of the shapes.
+  corners: [Value; 8] = each([3, 4, 5, 4, 5, 3, 5, 3], [3, 4, 5, 5, 3, 4, 4, 5])
+  var rng = random.new(1), visible = with_values(:shape, corners)
+  for offer in all_offers(:shading) {
+    rules = plan(:one_of_each, :same, offer.rule.pattern, offer.rule.direction)
+    expect is_at_least_one_in(10, () => {
+      values = invent_for(edit rng, offer)
+      for i, value in values { visible[i] = visible[i].having(:shading, value) }
+      is_clear(offer, values) and not is_in_lockstep(rules, visible)
+    })
+  }
+}
+
+// The same, through the real search. Each offer of a count or of places gets several turns.
+test "every offer of shapes, with every offer of shadings, leads to a question" {
+  set_time_limit(120s)
+  figures = all_offers(:count) + all_offers(:places)
+  shadings = all_offers(:shading)
+  var rng = random.new(1), made = 0
+  for shape in all_offers(:shape) {
+    for shading in shadings {
+      offers = [shape, figures[made % figures.size], shading]
+      var right = blank, wrong = blank
+      for offer in offers {
+        right = right.having(offer.rule.feature, offer.end)
+        wrong = wrong.having(offer.rule.feature, offer.decoy)
+      }
+
+      dealt = Choices.deal(edit rng, right, wrong)
+      answer = dealt.panels.find(right) else panic("it wasn't dealt")
+      question = lead_to(edit rng, [shape.rule, offers[1].rule, shading.rule], dealt, answer)
+      expect question.missing_panel() == right
+      expect question.visible.all(panel => panel.places != 0)
+      made += 1
+    }
+  }
+
+  expect made == 176 * 104 and figures.size == 288 + 3328
 }
 
 // A guesser who never looks at the square should be right one time in eight, which is 500 of 4,000
