@@ -18,6 +18,16 @@ pub type Choices { pub readonly panels: [Panel; 8] }
   }
   // No two choices are the same.
   claim every panel in @panels { @panels.count(other => other == panel) == 1 }
+  // They come in every mix: any choice can be given another's shape, places or shading.
+  claim every a in @panels, b in @panels {
+    @panels.has(Panel { ..a, shape: b.shape })
+      and @panels.has(Panel { ..a, places: b.places })
+      and @panels.has(Panel { ..a, shading: b.shading })
+  }
+  // There are no more than two arrangements.
+  claim every a in @panels, b in @panels, c in @panels {
+    a.places == b.places or b.places == c.places or a.places == c.places
+  }
 
 fn mixes(one: Panel, other: Panel) -> [Panel; 8] {
   [

@@ -1,4 +1,6 @@
 // A question, and the checks that a draft has to pass to become one.
+part proofs/questions
+
 import ./choices { ChoiceIndex, Choices, alike }
 import ./panels { Feature, Panel }
 import ./rules { Direction, Pattern, Rule, Visible, applies, obeys }
@@ -36,6 +38,20 @@ pub type Question {
           >= score(tally, @visible, @choices.panels[@answer])
     }
   }
+  // Nor does it help to count only some features, or to give some more weight than others.
+  claim has_match(@visible, @choices.panels, @choices.panels[@answer])
+
+// Whether one panel is at least as common as another among the visible ones, in all four features.
+spec fn is_as_common(visible: Visible, panel: Panel, other: Panel) -> Bool {
+  alike(visible, panel, :shape) >= alike(visible, other, :shape)
+    and alike(visible, panel, :count) >= alike(visible, other, :count)
+    and alike(visible, panel, :places) >= alike(visible, other, :places)
+    and alike(visible, panel, :shading) >= alike(visible, other, :shading)
+}
+
+spec fn has_match(visible: Visible, panels: [Panel; 8], answer: Panel) -> Bool {
+  any panel in panels { panel != answer and is_as_common(visible, panel, answer) }
+}
 
 // What a student counts along with shape and shading. Counting less always gives a tie, since the
 // choices come in every mix.
@@ -112,6 +128,25 @@ fn rival_rule(visible: Visible, answer: Panel) -> Rule? {
   none
 }
 
+// Whether some tally singles out the answer.
+fn is_gameable(visible: Visible, offered: Choices, answer: ChoiceIndex) -> Bool {
+  claim result == not has_match(visible, offered.panels, offered.panels[answer])
+
+  panels = offered.panels
+  prove every i in 0..8, j in 0..8 {
+    if i != answer
+        and j != answer
+        and score(:count, visible, panels[i]) >= score(:count, visible, panels[answer])
+        and score(:places, visible, panels[j]) >= score(:places, visible, panels[answer]) {
+      has_match(visible, panels, panels[answer])
+    }
+  } by {
+    two_tallies_are_enough(visible, offered, panels[answer], panels[i], panels[j])
+  }
+
+  Tally.all.any(tally => stands_out(tally, visible, panels, answer))
+}
+
 // This is the only way to make a Question.
 pub fn Draft.check(self) -> Question {
   panels = @choices.panels
@@ -123,7 +158,7 @@ pub fn Draft.check(self) -> Question {
     if is_right != (choice == @answer) { fail Flaw.not_one_right }
   }
 
-  if Tally.all.any(tally => stands_out(tally, @visible, panels, @answer)) { fail Flaw.gameable }
+  if is_gameable(@visible, @choices, @answer) { fail Flaw.gameable }
 
   Question { visible: @visible, choices: @choices, rules: @rules, answer: @answer }
 }
