@@ -48,7 +48,21 @@ fn direction(edit rng: Rng, level: Level) -> Direction {
   }
 }
 
+// Whether a plan has a known rule for each feature, with each pattern that the tutor named.
+spec fn Request.is_met_by(self, plan: Plan) -> Bool {
+  [shape, figures, shading] = plan
+  shape.feature == :shape
+    and figures.feature is :count | :places
+    and shading.feature == :shading
+    and (every rule in plan { applies(rule.pattern, rule.feature) })
+    and (@shape is none or @shape?.pattern == shape.pattern)
+    and (@count is none or @count == figures.pattern)
+    and (@shading is none or @shading?.pattern == shading.pattern)
+}
+
 fn Request.plan(self, edit rng: Rng) -> Plan {
+  claim @is_met_by(result)
+
   shape = @shape else pick(edit rng, basic_patterns(@level))
   count = @count else pick(edit rng, count_patterns(@level))
   shading = @shading else pick(edit rng, basic_patterns(@level))
@@ -73,6 +87,9 @@ fn Request.stream(self, seed: Int, number: Int) -> Rng {
 
 // Returns the question with this number, counting from 1, in the request's set for a seed.
 pub fn Request.question(self, seed: Int, number: Int) -> Question {
+  claim terminates
+  claim @is_met_by(result.rules)
+
   var rng = @stream(seed, number)
   plan = @plan(edit rng)
   maker.make(edit rng, plan)

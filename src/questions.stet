@@ -104,23 +104,29 @@ fn is_broken(rule: Rule, visible: Visible, panel: Panel) -> Bool {
   rule.predict(visible) != panel.value(rule.feature)
 }
 
+spec fn is_unambiguous(visible: Visible, answer: Panel) -> Bool {
+  every rule: Rule, missing: Int {
+    if applies(rule.pattern, rule.feature) and obeys(rule, visible, missing) {
+      missing == answer.value(rule.feature)
+    }
+  }
+}
+
 // Returns a known rule that fits the visible panels and doesn't lead to this answer, if there is
 // one.
 fn rival_rule(visible: Visible, answer: Panel) -> Rule? {
-  claim if result is none {
-    every rule: Rule, missing: Int {
-      if applies(rule.pattern, rule.feature) and obeys(rule, visible, missing) {
-        missing == answer.value(rule.feature)
-      }
-    }
-  }
+  claim if result is none { is_unambiguous(visible, answer) }
+  claim if result is not none { not is_unambiguous(visible, answer) }
 
   for feature in Feature.all {
     for pattern in Pattern.all {
       for direction in Direction.all {
         rule = Rule { feature, pattern, direction }
         if not applies(pattern, feature) { continue }
-        if rule.predict(visible) is some(value) and value != answer.value(feature) { return rule }
+        if rule.predict(visible) is some(value) and value != answer.value(feature) {
+          prove obeys(rule, visible, value)
+          return rule
+        }
       }
     }
   }
@@ -149,6 +155,15 @@ fn is_gameable(visible: Visible, offered: Choices, answer: ChoiceIndex) -> Bool 
 
 // This is the only way to make a Question.
 pub fn Draft.check(self) -> Question {
+  // A sound draft is never discarded. The tests that a square is always found rely on this.
+  claim if is_unambiguous(@visible, @choices.panels[@answer])
+      and has_match(@visible, @choices.panels, @choices.panels[@answer])
+      and every choice in 0..8 {
+        obeys_all(@rules, @visible, @choices.panels[choice]) == (choice == @answer)
+      } {
+    succeeds
+  }
+
   panels = @choices.panels
   answer = panels[@answer]
   if rival_rule(@visible, answer) is some(rule) { fail Flaw.ambiguous(rule) }
