@@ -43,6 +43,14 @@ pub fn Panel.value(self, feature: Feature) -> Value {
   }
 }
 
+// Panels have the same value just if they look the same in that feature.
+pub proof fn values_are_what_is_seen(a: Panel, b: Panel) {
+  claim (a.value(:shape) == b.value(:shape)) == (a.shape == b.shape)
+  claim (a.value(:places) == b.value(:places)) == (a.places == b.places)
+  claim (a.value(:shading) == b.value(:shading)) == (a.shading == b.shading)
+  claim a.value(:count) == [0, 1, 2, 3, 4, 5, 6, 7, 8].count(place => has_place(a.places, place))
+}
+
 // Returns this panel with another value of one feature, which has to be a value that can be drawn.
 pub fn Panel.having(self, feature: Feature, value: Value) -> Panel {
   match feature {
@@ -53,7 +61,12 @@ pub fn Panel.having(self, feature: Feature, value: Value) -> Panel {
   }
 }
 
-pub fn has_place(places: Places, place: Int) -> Bool { (places >> place) & 1 == 1 }
+pub fn has_place(places: Places, place: Int) -> Bool {
+  require 0 <= place < 9
+  claim never panics
+
+  (places >> place) & 1 == 1
+}
 
 // Where the figures stand when only their count matters: like the pips of a die or a domino.
 pub const pips: [Places; 10] = [
@@ -71,6 +84,11 @@ pub const pips: [Places; 10] = [
 
 // Returns the places after a quarter turn clockwise.
 pub fn turned(places: Places) -> Places {
+  // The left column, from the bottom up, becomes the top row, and so on.
+  claim every place in 0..9 {
+    has_place(result, place) == has_place(places, [6, 3, 0, 7, 4, 1, 8, 5, 2][place])
+  }
+
   var after = 0
   for place in 0..9 {
     row = place / 3

@@ -38,7 +38,19 @@ pub table applies(pattern: Pattern, feature: Feature) -> Bool {
 // One feature's values in the two whole lines, and in the line that the missing panel ends.
 pub data Lines { first: [Value; 3], second: [Value; 3], open: [Value; 2] }
 
+spec fn Rule.value_at(self, visible: Visible, line: Int, along: Int) -> Int {
+  (row, column) = if @direction == :rows { (line, along) } else { (along, line) }
+  visible[3 * row + column].value(@feature)
+}
+
 pub fn Rule.lines(self, visible: Visible) -> Lines {
+  // Rows run from left to right, and columns from top to bottom.
+  claim every i in 0..3 {
+    result.first[i] == @value_at(visible, 0, i) and result.second[i] == @value_at(visible, 1, i)
+  }
+
+  claim every i in 0..2 { result.open[i] == @value_at(visible, 2, i) }
+
   v = visible.map(panel => panel.value(@feature))
   match @direction {
     :rows => Lines { first: [v[0], v[1], v[2]], second: [v[3], v[4], v[5]], open: [v[6], v[7]] }

@@ -48,3 +48,15 @@ test "each rule about places predicts the ninth" {
     expect Rule { feature: :places, pattern: other, direction: :rows }.predict(visible) == expected
   }
 }
+
+fn known_for(feature: Feature) -> Text {
+  Pattern.all.filter(pattern => applies(pattern, feature)).map(pattern => pattern.name).join(" ")
+}
+
+// The proofs would still pass if a rule were dropped from the table, and cover less.
+test known_for {
+  :shape   => "same one_of_each increase decrease sum difference"
+  :count   => "same one_of_each increase decrease sum difference"
+  :places  => "same one_of_each overlay cancel common erase turn"
+  :shading => "same one_of_each increase decrease"
+}
