@@ -86,7 +86,7 @@ fn Request.stream(self, seed: Int, number: Int) -> Rng {
 }
 
 // Returns the question with this number, counting from 1, in the request's set for a seed.
-pub fn Request.question(self, seed: Int, number: Int) -> Question {
+pub fn Request.question(self, seed: Int, number: Int) -> Question uses nothing {
   claim terminates
   claim @is_met_by(result.rules)
 

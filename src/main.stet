@@ -35,6 +35,30 @@ type Positive = Int where it >= 1, "must be at least 1"
 type Seed = Int where it >= 0, "can't be negative"
 
 fn run(options: Options) {
+  // A sheet and its key are drawn from one question, and the sheet from just what a student may
+  // see.
+  claim before saving.save_pair(_, name, page, key_page) {
+    last Request.question returned question
+      and page == sheet.draw(name, question.visible, question.choices)
+      and key_page == key.draw(name, question)
+  }
+
+  // A question depends on just its name and the rules that were asked for, and not on how many.
+  claim before saving.save_pair(_, name, _, _) {
+    last Request.question(asked, from_seed, nth) returned _
+      and name == "{from_seed}-{nth.zero_pad(3)}"
+      and (options.seed is none or options.seed == from_seed)
+      and (asked.level, asked.shape, asked.count, asked.shading)
+        == (options.level, options.shape, options.count, options.shading)
+  }
+
+  // A printed line has the name that was just saved, and that question's answer.
+  claim before Console.print(line) {
+    last saving.save_pair(_, name, _, _) returned _
+      and last Request.question returned question
+      and line == "{name} {letter(question.answer)}"
+  }
+
   folder = options.folder.path()
   seed = options.seed else Random.below(1_000_000_000)
   request = Request {
@@ -57,6 +81,10 @@ fn run(options: Options) {
 fn main() -> u8 {
   // No file is ever replaced or removed.
   claim never uses files except [files.read, io.make_folders, io.save_new]
+
+  // Nor is one saved but as half of a pair.
+  claim never uses io.save_new except [saving.save_pair]
+  claim never uses saving.save_pair except [run]
 
   options = cli.read<Options>("pattern-square") catch e { return cli.report(e) }
   run(options) catch e {

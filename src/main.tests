@@ -89,6 +89,26 @@ test "a run that's cut short leaves no question without its key" with scenarios 
   })
 }
 
+// Returns the first question of seed 5 and its key, if the question is there.
+fn pair_in(folder: Str) -> (Text, Text?)? {
+  (try read_file("{folder}/5-001-question.svg"), read_file("{folder}/5-001-key.svg"))
+}
+
+test "a run that's cut short, and then one at another level, never mix their files" with scenarios {
+  with_tool(() => {
+    expect run_command("easy --seed 5 --level easy").exit_code == 0
+    expect run_command("hard --seed 5 --level hard").exit_code == 0
+    simulate(() => { _ = run_command("out --seed 5 --level easy") })
+    was_begun = read_file("out/5-001-key.svg") is not none
+    expect run_command("out --seed 5 --level hard").exit_code == (if was_begun { 1 } else { 0 })
+    if was_begun {
+      expect pair_in("out") is none or pair_in("out") == pair_in("easy")
+    } else {
+      expect pair_in("out") == pair_in("hard")
+    }
+  })
+}
+
 test "a wrong command line exits with 2" with scenarios {
   arguments = each("", "out -n 0", "out --seed -1", "out --shape overlay", "out --level extreme")
   with_tool(() => {
