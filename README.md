@@ -41,6 +41,23 @@ but `same` on hard.
 The choices are every mix of two shapes, two arrangements and two shadings. They're dealt first, the
 answer is drawn from them by lot, and only then is the square built to lead to it.
 
+## Guessing
+The choices alone don't help: a guess is right 12.5% of the time. **A trick that also looks at the
+square can do far better.** This is how often five tricks were right on 30,000 questions, counting
+shape, count and shading, and breaking ties at random. They aren't limits, and others may beat them.
+
+| Pick the choice with | Easy | Medium | Hard | Three `increase`s | Easy, `--count same` |
+|-|-:|-:|-:|-:|-:|
+| the features most common in the square | 3% | 5% | 6% | 4% | 0% |
+| the rarest features | 21% | 23% | 19% | 29% | 15% |
+| the fewest features that are new | 22% | 12% | 12% | 5% | 33% |
+| the least in common with the last row and column | 13% | 31% | 40% | 70% | 0% |
+| the most features that are seen exactly twice | 59% | 27% | 26% | 13% | 100% |
+
+The last two are shortcuts to the rules. A steady change never repeats a value in its line. Under
+`same` and `one-of-each`, the missing value is the only one that's seen twice, so that trick solves
+every question that has just those rules.
+
 ## How sure it is
 **Proved:**
 - The eight choices all differ, and in shape, count, places and shading, each is exactly as common
@@ -59,8 +76,7 @@ answer is drawn from them by lot, and only then is the square built to lead to i
 - The pictures and the key's sentences. test/solve.py (Python 3.10 or later) solves 1,500 questions
   from their SVG alone, with its own copy of the rules, and checks each key against them.
 - That a question is always found, however many drafts are discarded.
-- That guessing from the choices alone is right one time in eight. Glancing at the square helps a
-  little: picking the rarest features, or crossing out new ones, was right up to 23% of the time.
+- That guessing from the choices alone is right one time in eight, and the rates in the table above.
 - That one set's keys don't help with another. For one seed, all 900 mixes of level and named rules
   are compared with each other. NOTES.md has an exception, for seeds of more than twelve digits.
 - That the same seed and options make the same questions.

@@ -1,0 +1,63 @@
+// How well a student can do by a trick, without working out the rules. Chance is 12.5%.
+import ./levels { Request }
+import ./panels { Feature, Panel }
+import ./questions { Question }
+import ./rules { Visible }
+
+type Trick =
+  | most_common   // The most matches among the visible panels.
+  | rarest        // The fewest.
+  | nothing_new   // The most features that are seen at all.
+  | unlike_lines  // The fewest matches among the four panels of the last row and column.
+  | seen_twice    // The most features that are seen exactly twice.
+
+// How many of the panels have this one's shape, count and shading.
+fn sightings(panels: [Panel], choice: Panel) -> List<Int> {
+  [Feature.shape, :count, :shading].map(
+    feature => panels.count(seen => seen.value(feature) == choice.value(feature))
+  )
+}
+
+fn score(trick: Trick, visible: Visible, choice: Panel) -> Int {
+  match trick {
+    :most_common => sightings(visible, choice).sum()
+    :rarest => -sightings(visible, choice).sum()
+    :nothing_new => sightings(visible, choice).count(times => times > 0)
+    :unlike_lines => -sightings([visible[2], visible[5], visible[6], visible[7]], choice).sum()
+    :seen_twice => sightings(visible, choice).count(times => times == 2)
+  }
+}
+
+// How often a trick is right, if the student picks at random among the choices that it ties.
+fn percent_right(trick: Trick, set: [Question]) -> F64 {
+  wins = set.sum(question => {
+    scores = question.choices.panels.map(choice => score(trick, question.visible, choice))
+    mine = scores[question.answer]
+    if scores.max() == mine { 1.0 / F64(scores.count(other => other == mine)) } else { 0.0 }
+  })
+
+  100.0 * wins / F64(set.size)
+}
+
+const three_increases = Request {
+  level: :medium,
+  shape: :increase,
+  count: :increase,
+  shading: :increase,
+}
+
+// README.md has this table. On 3,000 questions, a rate's standard deviation is under one point.
+test "each trick is right as often as README.md says" {
+  set_time_limit(120s)
+  (request, percents) = each(
+    (Request { level: :easy }, [3, 21, 22, 13, 59]),
+    (Request { level: :medium }, [5, 23, 12, 31, 27]),
+    (Request { level: :hard }, [6, 19, 12, 40, 26]),
+    (three_increases, [4, 29, 5, 70, 13]),
+    (Request { level: :easy, count: :same }, [0, 15, 33, 0, 100]),
+  )
+  set = List.filled_by(3000, i => request.question(7, i + 1))
+  for i, trick in Trick.all {
+    expect (percent_right(trick, set) - F64(percents[i])).abs() < 3.0
+  }
+}
