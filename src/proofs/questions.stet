@@ -18,16 +18,16 @@ proof fn two_tallies_are_enough(
   if has_a_common_look(visible, by_count, answer) {
     look_gives_a_match(visible, offered, answer, by_count)
   } else if has_a_common_look(visible, by_places, answer) {
+    // The same as above, with the other wrong choice.
     look_gives_a_match(visible, offered, answer, by_places)
   } else {
+    // Both keep up by their figures alone, and there's only one wrong arrangement.
     features_are_apart(visible, by_count, answer)
     features_are_apart(visible, by_places, answer)
-    prove by_count.places != answer.places and by_places.places != answer.places
     prove by_count.places == by_places.places
     mix = Panel { ..answer, places: by_count.places }
     features_are_apart(visible, mix, answer)
     features_are_apart(visible, mix, by_count)
-    features_are_apart(visible, mix, by_places)
     prove offered.panels.has(mix) and is_as_common(visible, mix, answer)
   }
 }
@@ -49,7 +49,6 @@ proof fn look_gives_a_match(visible: Visible, offered: Choices, answer: Panel, w
   features_are_apart(visible, reshaped, answer)
   features_are_apart(visible, reshaped, wrong)
   features_are_apart(visible, reshaded, answer)
-  features_are_apart(visible, reshaded, wrong)
   prove offered.panels.has(reshaped) and offered.panels.has(reshaded)
 }
 
