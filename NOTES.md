@@ -4,8 +4,8 @@
 - **Does "can't be gamed" cover tricks that look at the square, other than the most common
   features?** README.md's table has two that do well: up to 70% with three steady changes, and 100%
   when all three rules are `same` or `one-of-each`. I took the spec to rule out only the trick that
-  it names. The 100% can't be lowered by other choices or other squares, only by refusing those mixes
-  of rules. Lowering the rest would change the pictures of sets that tutors already have (rule 8).
+  it names. Under `one-of-each`, no square or choices could stop the missing value being the one
+  that's seen twice. Lowering the rest would change the pictures of sets that tutors already have.
 - **May medium with no named rule change its letters for seeds that are huge?** Two of its seeds
   that differ by 8709371129873690708 make the same questions, numbered one apart. Multiples of that
   gap (modulo 2^64) move them further along. This breaks rule 7, but that request has to keep its

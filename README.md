@@ -63,21 +63,40 @@ every question that has just those rules.
 - The eight choices all differ, and in shape, count, places and shading, each is exactly as common
   as every other. So picking the one with the most common features is always an eight-way tie.
 - For each rule, the program finds exactly the value that would complete the square, if there is one.
-- No file is replaced or removed.
+  It reads the right features of the right panels, and its quarter turn is clockwise.
+- A question has a known rule for shape, one for count or places and one for shading, and any rule
+  that you named is the one used. Which rules a level chooses is only tested.
+- The search for a square ends, never discards a draft that would pass the checks below, and never
+  changes the choices or the answer that were drawn. That it ends with a question is only tested.
+- A question depends on nothing but its seed, its number, the level and the named rules.
+- A sheet and its key are drawn from the same question, and the sheet from just its name, the visible
+  panels and the choices. A printed letter is the answer to the question that was just saved. What
+  the drawings show is only tested.
+- A sheet is saved only once its own key has been saved or found, and no key is saved if another
+  sheet was found under its name. The program only reads, makes folders and creates new files, so
+  none is replaced or removed. This trusts the disk to refuse a name that's taken.
 
 **Checked on every question,** with a proof that no question can exist without these being true:
 - Every known rule that fits the visible panels, by rows or by columns, predicts the answer.
 - The answer obeys the key's three rules, and each other choice breaks at least one.
-- The answer is never the one choice whose features are most common among the visible panels,
-  whether you add up shape, count and shading, or shape, places and shading, or all four.
+- Among the visible panels, some wrong choice is at least as common as the answer in shape, count,
+  places and shading at once. So the most common features never single out the answer, whichever of
+  them you count and however much each one weighs.
 
 **Only tested:**
-- What the proofs take as given: the table of known rules, a panel's features, and the quarter turn.
-- The pictures and the key's sentences. test/solve.py (Python 3.10 or later) solves 1,500 questions
-  from their SVG alone, with its own copy of the rules, and checks each key against them.
-- That a question is always found, however many drafts are discarded.
+- The table of known rules, which the proofs take as given.
+- The pictures and the key's sentences. test/solve.py (Python 3.10 or later) solves 2,970 questions
+  from their SVG alone, with its own copy of the rules, and checks each key against them. They cover
+  all 900 mixes of level and named rules. It also checks that no sheet carries a mark, and that the
+  levels and the wrong choices are as described here and in NOTES.md.
+- That a key's text fits. Everything that it can say stays above the dividing line or beside its own
+  choice, and on the paper, when it's set in Helvetica or Arial.
+- That a question is always found. For every rule, answer and wrong value, tests sample how often a
+  try works (for places, one wrong value stands for all). At the lowest rates that they accept, the
+  chance of running out of tries is below 10^-40 a question. The program would then exit with 101.
 - That guessing from the choices alone is right one time in eight, and the rates in the table above.
+  A student who has the program can make a key from the seed that's printed on its sheet.
 - That one set's keys don't help with another. For one seed, all 900 mixes of level and named rules
   are compared with each other. NOTES.md has an exception, for seeds of more than twelve digits.
-- That the same seed and options make the same questions.
+- That a new version makes the same files as the old, for one question of each of those mixes.
 - That a failing disk, or two runs at once, leaves no question without its own key.
