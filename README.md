@@ -62,16 +62,16 @@ every question that has just those rules.
 **Proved:**
 - The eight choices all differ, and in shape, count, places and shading, each is exactly as common
   as every other. So picking the one with the most common features is always an eight-way tie.
-- For each rule, the program finds exactly the value that would complete the square, if there is one.
-  It reads the right features of the right panels, and its quarter turn is clockwise.
+- For each rule, the program finds exactly the value that would complete the square, if there is
+  one. It reads the right features of the right panels, and its quarter turn is clockwise.
 - A question has a known rule for shape, one for count or places and one for shading, and any rule
   that you named is the one used. Which rules a level chooses is only tested.
 - The search for a square ends, never discards a draft that would pass the checks below, and never
   changes the choices or the answer that were drawn. That it ends with a question is only tested.
 - A question depends on nothing but its seed, its number, the level and the named rules.
-- A sheet and its key are drawn from the same question, and the sheet from just its name, the visible
-  panels and the choices. A printed letter is the answer to the question that was just saved. What
-  the drawings show is only tested.
+- A sheet and its key are drawn from the same question, and the sheet from just its name, the
+  visible panels and the choices. A printed letter is the answer to the question that was just
+  saved. What the drawings show is only tested.
 - A sheet is saved only once its own key has been saved or found, and no key is saved if another
   sheet was found under its name. The program only reads, makes folders and creates new files, so
   none is replaced or removed. This trusts the disk to refuse a name that's taken.

@@ -155,6 +155,13 @@ fn is_gameable(visible: Visible, offered: Choices, answer: ChoiceIndex) -> Bool 
 
 // This is the only way to make a Question.
 pub fn Draft.check(self) -> Question {
+  claim if succeeds {
+    result.visible == @visible
+      and result.choices.panels == @choices.panels
+      and result.rules == @rules
+      and result.answer == @answer
+  }
+
   // A sound draft is never discarded. The tests that a square is always found rely on this.
   claim if is_unambiguous(@visible, @choices.panels[@answer])
       and has_match(@visible, @choices.panels, @choices.panels[@answer])
