@@ -72,9 +72,10 @@ every question that has just those rules.
 - A sheet and its key are drawn from the same question, and the sheet from just its name, the
   visible panels and the choices. A printed letter is the answer to the question that was just
   saved. What the drawings show is only tested.
-- A sheet is saved only once its own key has been saved or found, and no key is saved if another
-  sheet was found under its name. The program only reads, makes folders and creates new files, so
-  none is replaced or removed. This trusts the disk to refuse a name that's taken.
+- A sheet is saved only once its own key has been saved or found. No key is saved if the sheet's
+  name was found to hold another sheet, or one that can't be read. The program only reads, makes
+  folders and creates new files, so none is replaced or removed. This trusts the disk to refuse a
+  name that's taken, which some shared folders don't do when two runs save at once.
 
 **Checked on every question,** with a proof that no question can exist without these being true:
 - Every known rule that fits the visible panels, by rows or by columns, predicts the answer.

@@ -63,6 +63,20 @@ test "another question of the same name replaces nothing, and leaves no wrong ke
   })
 }
 
+test "a question that can't be read isn't given another's key" with scenarios {
+  with_tool(() => {
+    expect run_command("out --seed 5 --level easy").exit_code == 0
+    remove_file("out/5-001-key.svg")
+    scenarios.main_host().edit_disk(disk => { disk.denied = ["out/5-001-question.svg"] })
+    expect run_command("out --seed 5 --level hard") == CommandResult {
+      exit_code: 1,
+      stderr: "pattern-square: \"out/5-001-question.svg\": access is denied\n",
+    }
+
+    expect read_file("out/5-001-key.svg") is none
+  })
+}
+
 test "a question isn't saved beside another question's key" with scenarios {
   with_tool(() => {
     expect run_command("out --seed 5 --level easy").exit_code == 0

@@ -12,6 +12,11 @@ fn refuse_if_different(folder: Path, file: Str, svg: Str) {
     every io.read(path, _) returned there { path == in_folder(folder, file) and there == svg.bytes }
   }
 
+  // A file that can't be read may differ too.
+  claim if succeeds {
+    every io.read(path, _) failed e { path == in_folder(folder, file) and e.reason is :missing }
+  }
+
   there = io.read(in_folder(folder, file)) catch io.Error { reason: :missing, .. } { return }
   if there != svg.bytes { fail Taken { file } }
 }
@@ -43,7 +48,7 @@ pub fn save_pair(folder: Path, name: Str, sheet: Str, key: Str) {
           and save_once(folder, "{name}-key.svg", key) returned _))
   }
 
-  // Nothing is saved if another sheet was found under this name.
+  // Nothing is saved unless the sheet's name was found to be free, or to hold this very sheet.
   claim before save_once(_, _, _) {
     refuse_if_different(folder, "{name}-question.svg", sheet) returned _
   }
