@@ -69,6 +69,8 @@ every question that has just those rules.
 - The search for a square ends, never discards a draft that would pass the checks below, and never
   changes the choices or the answer that were drawn. That it ends with a question is only tested.
 - A question depends on nothing but its seed, its number, the level and the named rules.
+- Unless saving fails, as many questions as you asked for are saved, numbered from 1, and each one's
+  answer is printed. The exit codes are only tested.
 - A sheet and its key are drawn from the same question, and the sheet from just its name, the
   visible panels and the choices. A printed letter is the answer to the question that was just
   saved. What the drawings show is only tested.

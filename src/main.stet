@@ -59,6 +59,13 @@ fn run(options: Options) {
       and line == "{name} {letter(question.answer)}"
   }
 
+  // The questions are numbered from 1, and it only succeeds if all of them were saved and printed.
+  claim before Request.question(_, _, nth) { nth == saving.save_pair.calls.size + 1 }
+  claim if succeeds {
+    saving.save_pair.calls.size == options.questions
+      and Console.print.calls.size == options.questions
+  }
+
   folder = options.folder.path()
   seed = options.seed else Random.below(1_000_000_000)
   request = Request {
