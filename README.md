@@ -66,8 +66,8 @@ every question that has just those rules.
   one. It reads the right features of the right panels, and its quarter turn is clockwise.
 - A question has a known rule for shape, one for count or places and one for shading, and any rule
   that you named is the one used. Which rules a level chooses is only tested.
-- The search for a square ends, never discards a draft that would pass the checks below, and never
-  changes the choices or the answer that were drawn. That it ends with a question is only tested.
+- The search for a square ends, and never changes the choices or the answer that were drawn. The
+  checks below reject no square that meets them. That the search finds one is only tested.
 - A question depends on nothing but its seed, its number, the level and the named rules.
 - Unless saving fails, as many questions as you asked for are saved, numbered from 1, and each one's
   answer is printed. The exit codes are only tested.

@@ -88,6 +88,13 @@ pub fn make(edit rng: Rng, plan: Plan) -> Question {
   claim terminates
   claim result.rules == plan
 
+  // There's one deal and one search, whose question is returned whatever it looks like.
+  claim deal_choices.calls.size == 1 and lead_to.calls.size == 1
+  claim last deal_choices returned offered
+    and last lead_to(_, _, _, drawn) returned _
+    and result.choices.panels == offered.panels
+    and result.answer == drawn
+
   dealt = deal_choices(edit rng, plan)
   answer = rng.below(8)
   lead_to(edit rng, plan, dealt, answer)
