@@ -1,11 +1,26 @@
 # Notes
 
 ## Open questions about the spec
+- **Should the check know more rules about counts?** A student can defend a wrong choice by a rule
+  that it doesn't know. These three do that in about 1 question in 300 on medium, 1 in 200 on hard
+  and 1 in 100 with `--count difference`, and never did on easy (30,000 questions each).
+  - Each line has its own steady step. With `--seed 7 --count sum`, 7-720 has 1 2 3, 2 4 6 and 2 5.
+    The key says F, with 7 figures, but E has 8. This is the rarest, at 1 in 15,000 on medium.
+  - Every line has the same total. With `--seed 7`, 7-322 has 3 3 4, 3 3 4 and 3 2. The key says H,
+    the overlay, with 4 figures, but B has 5.
+  - Every line has the same two steps. With `--seed 7`, 7-1529 has 2 2 3, 4 4 5 and 3 3. The key
+    says 5 figures, and 4 is offered.
+
+  The spec only asks about known rules, and medium has to keep its pictures, so these are still
+  made. I'd add all three. No letter would change, but at least that many questions would get a new
+  square, and their old keys couldn't be made again.
 - **Does "can't be gamed" cover tricks that look at the square, other than the most common
   features?** README.md's table has two that do well: up to 70% with three steady changes, and 100%
   when all three rules are `same` or `one-of-each`. I took the spec to rule out only the trick that
   it names. Under `one-of-each`, no square or choices could stop the missing value being the one
   that's seen twice. Lowering the rest would change the pictures of sets that tutors already have.
+  The named trick counts panels. Counting each figure's shape and shading in their place singles out
+  the answer to 1% of easy questions, and fewer on medium and hard.
 - **May medium with no named rule change its letters for seeds that are huge?** Two of its seeds
   that differ by 8709371129873690708 make the same questions, numbered one apart. Multiples of that
   gap (modulo 2^64) move them further along. This breaks rule 7, but that request has to keep its

@@ -26,7 +26,7 @@ may run down the columns instead.
 |-|-|-|-|
 | `same` | any | it doesn't change | only if named |
 | `one-of-each` | any | the same three values appear once each | easy |
-| `increase`, `decrease` | any | sides, figures or darkness change by a steady step | easy, medium |
+| `increase`, `decrease` | any | sides, figures or darkness change by a steady step, the same in all three lines | easy, medium |
 | `sum` | count | the third is the first plus the second | medium, hard |
 | `difference` | count | the third is the first minus the second | hard |
 | `overlay` | count | the third has a figure wherever either other panel has one | medium, hard |
@@ -80,7 +80,9 @@ every question that has just those rules.
   name that's taken, which some shared folders don't do when two runs save at once.
 
 **Checked on every question,** with a proof that no question can exist without these being true:
-- Every known rule that fits the visible panels, by rows or by columns, predicts the answer.
+- Every known rule that fits the visible panels, by rows or by columns, predicts the answer. A rule
+  that the program doesn't know, such as that every row has the same total, can lead to another
+  choice. NOTES.md says how often.
 - The answer obeys the key's three rules, and each other choice breaks at least one.
 - Among the visible panels, some wrong choice is at least as common as the answer in shape, count,
   places and shading at once. So the most common features never single out the answer, whichever of
