@@ -15,7 +15,10 @@ and answer. It never replaces a file: if a different one has the name, it stops 
 it does if it can't save. A wrong command line exits with 2.
 
 One seed can serve for several sets, each in its own folder: another level or another named rule
-gives unrelated questions and answers.
+gives unrelated questions and answers. Their names are the same, so keep each set with its own keys.
+
+Each question is made on its own, so a square can come up twice, in one set or in two. That's rare
+unless you name three steady changes, and then about half of the sets of 100 have a repeat.
 
 ## The rules
 Shape, count and shading each get a rule. `--level` (easy, medium or hard) chooses them, and
@@ -101,7 +104,8 @@ every question that has just those rules.
   chance of running out of tries is below 10^-40 a question. The program would then exit with 101.
 - That guessing from the choices alone is right one time in eight, and the rates in the table above.
   A student who has the program can make a key from the seed that's printed on its sheet.
-- That one set's keys don't help with another. For one seed, all 900 mixes of level and named rules
-  are compared with each other. NOTES.md has an exception, for seeds of more than twelve digits.
+- That one set's letters don't help with another. For one seed, all 900 mixes of level and named
+  rules are compared with each other. NOTES.md has an exception, for seeds of more than twelve
+  digits.
 - That a new version makes the same files as the old, for one question of each of those mixes.
 - That a failing disk, or two runs at once, leaves no question without its own key.
