@@ -14,12 +14,12 @@
   The spec only asks about known rules, and medium has to keep its pictures, so these are still
   made. I'd add all three. No letter would change, but at least that many questions would get a new
   square, and their old keys couldn't be made again.
-- **May a square come up twice?** Three `increase`s allow under 10,000 squares. With `--seed 7`,
-  7-040 and 7-052 have the same one, as does some pair in 3% of sets of 20. About 6% of the time two
-  such sets share one, as 4-003 and 7-013 do, and then a key shows the other's missing panel, against
-  rule 7. At a level with no named rule, 1 set of 100 in 900 had a repeat. A set could skip its own
-  repeats until the squares ran out, which would change those questions. Two sets can't be kept
-  apart without a record of what's been made.
+- **May a square come up twice?** On medium, three `increase`s allow under 10,000 squares. With
+  `--seed 7`, 7-040 and 7-052 have the same one, as does some pair in 3% of sets of 20. About 6% of
+  the time two such sets share one, as 4-003 and 7-013 do, and then a key shows the other's missing
+  panel, against rule 7. With no named rule it's rare: of 900 sets of 100, one had a repeat. A set
+  could skip its own repeats until the squares ran out, which would change those questions. Two sets
+  can't be kept apart without a record of what's been made.
 - **Should a sheet show its seed?** A student who has the program can type in the seed, try each
   level and get the key, against rule 5. The name also leaves out the level and the named rules, so
   one seed's easy and hard keys are both headed "Key to question 7-001". A code made from the

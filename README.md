@@ -18,7 +18,7 @@ One seed can serve for several sets, each in its own folder: another level or an
 gives unrelated questions and answers. Their names are the same, so keep each set with its own keys.
 
 Each question is made on its own, so a square can come up twice, in one set or in two. That's rare
-unless you name three steady changes, and then about half of the sets of 100 have a repeat.
+unless you name all three rules. With three `increase`s on medium, half of the sets of 100 have one.
 
 ## The rules
 Shape, count and shading each get a rule. `--level` (easy, medium or hard) chooses them, and
