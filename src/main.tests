@@ -1,5 +1,8 @@
 // These tests run the real main on a simulated machine.
+import crc
 import server/scenarios { CommandResult, check_concurrent, read_file, remove_file, run_command }
+import ./rules { Visible }
+import ./squares { square }
 
 fn with_tool(scene: fn()) {
   scenarios.run(main, autostart: false, files: [("plain", "text")], scene)
@@ -183,5 +186,120 @@ test "other requests keep their letters too, from one version to the next" with 
   with_tool(() => {
     expect letters("a -n 10 --seed 7 --level easy") == "FEEBEACGBA"
     expect letters("b -n 10 --seed 7 --shape increase --count sum --shading same") == "CCFHGBCCCA"
+  })
+}
+
+// A sheet that an earlier version saved, with its square and the CRC-32 of its file.
+data OldSheet { request: Request, seed: Int, number: Int, visible: Visible, checksum: u32 }
+
+// Puts the sheet in the folder "out", and returns it. It's drawn with the choices that its question
+// has today, so the checksum also shows that they're the same, and in the same order.
+fn OldSheet.plant(self) -> Text {
+  name = "{@seed}-{@number.zero_pad(3)}"
+  svg = sheet.draw(name, @visible, @request.question(@seed, @number).choices)
+  expect crc.crc32(0, svg) == @checksum
+  scenarios.write_file("out/{name}-question.svg", svg)
+  svg
+}
+
+const medium = Request { level: :medium }
+
+// Every row adds up to 14, which leads to B.
+const same_totals = OldSheet {
+  request: medium,
+  seed: 50,
+  number: 1,
+  visible: square(
+    [6, 5, 4, 5, 4, 3, 5, 4],
+    :count,
+    [2, 5, 7, 6, 1, 7, 4, 4],
+    [2, 1, 0, 3, 2, 1, 4, 3],
+  ),
+  checksum: 0x8eb47a8b,
+}
+
+// An overlay whose counts are 3 4 5, 2 3 4 and 4 4. A steady step for each row leads to H.
+const own_steps = OldSheet {
+  request: medium,
+  seed: 933,
+  number: 1,
+  visible: square(
+    [3, 4, 5, 4, 5, 6, 3, 4],
+    :places,
+    [140, 198, 206, 33, 69, 101, 150, 178],
+    [2, 3, 4, 1, 2, 3, 0, 1],
+  ),
+  checksum: 0xf9ec17a4,
+}
+
+// An overlay whose counts are 2 2 3, 3 3 4 and 3 3. Going up by 0 and then by 1 leads to H.
+const same_steps = OldSheet {
+  request: medium,
+  seed: 1022,
+  number: 1,
+  visible: square(
+    [5, 4, 3, 6, 5, 4, 5, 4],
+    :places,
+    [66, 192, 194, 140, 134, 142, 388, 70],
+    [4, 1, 2, 2, 4, 1, 1, 2],
+  ),
+  checksum: 0x696b0c5b,
+}
+
+// Every column adds up to 12, which leads to the choices with 5 figures.
+const same_column_totals = OldSheet {
+  request: Request { level: :hard },
+  seed: 90,
+  number: 1,
+  visible: square(
+    [5, 6, 10, 6, 10, 5, 10, 5],
+    :count,
+    [6, 6, 5, 5, 2, 2, 1, 4],
+    [1, 0, 2, 2, 1, 3, 3, 2],
+  ),
+  checksum: 0xc2a02108,
+}
+
+test "a question with a second answer gets another square, and its old sheet is refused"
+    with scenarios {
+  (before, answer) =
+    each((same_totals, "G"), (own_steps, "C"), (same_steps, "D"), (same_column_totals, "F"))
+  options = "--seed {before.seed} --level {before.request.level.name}"
+  name = "{before.seed}-001"
+  with_tool(() => {
+    svg = before.plant()
+    expect run_command("out {options}")
+      == CommandResult { exit_code: 1, stderr: "pattern-square: {name}-question.svg {taken}" }
+    expect saved("out/{name}-question.svg") == svg and read_file("out/{name}-key.svg") is none
+    expect run_command("new {options}") == CommandResult { stdout: "{name} {answer}\n" }
+  })
+}
+
+test "the questions after one with a second answer keep their letters" with scenarios {
+  with_tool(() => {
+    expect run_command("out -n 3 --seed 50")
+      == CommandResult { stdout: "50-001 G\n50-002 B\n50-003 E\n" }
+  })
+}
+
+test "a square stays if another reading of its counts leads to no choice" with scenarios {
+  // A steady step for each row would end in 5, but the choices have 4 and 6.
+  before = OldSheet {
+    request: medium,
+    seed: 7,
+    number: 3,
+    visible: square(
+      [5, 4, 3, 5, 4, 3, 6, 5],
+      :count,
+      [1, 2, 3, 2, 4, 6, 1, 3],
+      [4, 0, 1, 0, 1, 4, 1, 4],
+    ),
+    checksum: 0xb7ce4f06,
+  }
+
+  with_tool(() => {
+    _ = before.plant()
+    expect run_command("out -n 3 --seed 7")
+      == CommandResult { stdout: "7-001 D\n7-002 C\n7-003 B\n" }
   })
 }

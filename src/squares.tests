@@ -14,6 +14,21 @@ pub fn with_values(feature: Feature, values: [Value; 8]) -> Visible {
 pub fn with_places(places: [Value; 8]) -> Visible { with_values(:places, places) }
 pub fn with_counts(counts: [Value; 8]) -> Visible { with_values(:count, counts) }
 
+// `figures` are counts or places, as `feature` says.
+pub fn square(
+  corners: [Value; 8],
+  feature: Feature,
+  figures: [Value; 8],
+  darkness: [Value; 8],
+) -> Visible {
+  var visible = with_values(feature, figures)
+  for i, edit panel in visible {
+    panel = panel.having(:shape, corners[i]).having(:shading, darkness[i])
+  }
+
+  visible
+}
+
 // Every rule that a question can give to a feature.
 pub fn askable_rules(feature: Feature) -> List<Rule> {
   patterns: List<Pattern> = match feature {
