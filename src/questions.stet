@@ -3,6 +3,7 @@ part proofs/questions
 
 import ./choices { ChoiceIndex, Choices, alike }
 import ./panels { Feature, Panel }
+import ./readings { Reading, fits }
 import ./rules { Direction, Pattern, Rule, Visible, applies, obeys }
 
 // `rules` are the ones that the key states.
@@ -25,6 +26,8 @@ pub type Question {
       missing == @choices.panels[@answer].value(rule.feature)
     }
   }
+  // No other reading of the counts leads to a choice, unless that has the answer's count.
+  claim is_beyond_argument(@visible, @choices.panels, @choices.panels[@answer])
   // The answer obeys the stated rules, and no other choice does.
   claim every choice in 0..8 {
     obeys_all(@rules, @visible, @choices.panels[choice]) == (choice == @answer)
@@ -40,6 +43,16 @@ pub type Question {
   }
   // Nor does it help to count only some features, or to give some more weight than others.
   claim has_match(@visible, @choices.panels, @choices.panels[@answer])
+
+spec fn is_beyond_argument(visible: Visible, panels: [Panel; 8], answer: Panel) -> Bool {
+  every reading: Reading, direction: Direction {
+    every panel in panels {
+      if fits(reading, direction, visible, panel.value(:count)) {
+        panel.value(:count) == answer.value(:count)
+      }
+    }
+  }
+}
 
 // Whether one panel is at least as common as another among the visible ones, in all four features.
 spec fn is_as_common(visible: Visible, panel: Panel, other: Panel) -> Bool {

@@ -38,25 +38,28 @@ pub table applies(pattern: Pattern, feature: Feature) -> Bool {
 // One feature's values in the two whole lines, and in the line that the missing panel ends.
 pub data Lines { first: [Value; 3], second: [Value; 3], open: [Value; 2] }
 
-spec fn Rule.value_at(self, visible: Visible, line: Int, along: Int) -> Int {
-  (row, column) = if @direction == :rows { (line, along) } else { (along, line) }
-  visible[3 * row + column].value(@feature)
+spec fn Direction.panel_at(self, visible: Visible, line: Int, along: Int) -> Panel {
+  (row, column) = if self == :rows { (line, along) } else { (along, line) }
+  visible[3 * row + column]
 }
 
-pub fn Rule.lines(self, visible: Visible) -> Lines {
+pub fn Direction.lines(self, visible: Visible, feature: Feature) -> Lines {
   // Rows run from left to right, and columns from top to bottom.
   claim every i in 0..3 {
-    result.first[i] == @value_at(visible, 0, i) and result.second[i] == @value_at(visible, 1, i)
+    result.first[i] == @panel_at(visible, 0, i).value(feature)
+      and result.second[i] == @panel_at(visible, 1, i).value(feature)
   }
 
-  claim every i in 0..2 { result.open[i] == @value_at(visible, 2, i) }
+  claim every i in 0..2 { result.open[i] == @panel_at(visible, 2, i).value(feature) }
 
-  v = visible.map(panel => panel.value(@feature))
-  match @direction {
+  v = visible.map(panel => panel.value(feature))
+  match self {
     :rows => Lines { first: [v[0], v[1], v[2]], second: [v[3], v[4], v[5]], open: [v[6], v[7]] }
     :columns => Lines { first: [v[0], v[3], v[6]], second: [v[1], v[4], v[7]], open: [v[2], v[5]] }
   }
 }
+
+pub fn Rule.lines(self, visible: Visible) -> Lines { @direction.lines(visible, @feature) }
 
 // Whether the line a, b, c follows a pattern. The first line sets the step, or the three values.
 spec fn follows(pattern: Pattern, first: [Value; 3], a: Value, b: Value, c: Int) -> Bool {

@@ -123,6 +123,21 @@ def solve(visible, choices):
     return right.pop()
 
 
+READINGS = {
+    "the same total": lambda lines: len({sum(line) for line in lines}) == 1,
+    "its own steady step": every_line(lambda a, b, c: b - a == c - b),
+    "the same two steps": lambda lines: len({(b - a, c - b) for a, b, c in lines}) == 1,
+}
+
+
+def check_no_second_answer(visible, choices, answer):
+    """Puts each wrong count in the gap, and sees whether a student could argue for it."""
+    for count in {choice["count"] for choice in choices} - {answer["count"]}:
+        counts = [panel["count"] for panel in visible] + [count]
+        for direction, (words, holds) in product(LINES, READINGS.items()):
+            assert not holds(lines_of(counts, direction)), f"with {count}, every {direction} has {words}"
+
+
 def favorites(choices, among, features):
     """The choices whose features are the most common among some panels."""
     scores = {
@@ -272,6 +287,7 @@ def check_question(name, printed):
 
     letter = solve(visible, choices)
     assert letter == printed
+    check_no_second_answer(visible, choices.values(), choices[letter])
     for features in TALLIES:
         assert favorites(choices, choices.values(), features) == set(choices)
         assert favorites(choices, visible, features) != {letter}, features

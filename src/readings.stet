@@ -1,0 +1,21 @@
+// Other ways that a student may read the counts. They're never asked, and are weaker than the known
+// rules: one only matters if it leads to a wrong choice.
+import ./rules { Direction, Visible }
+
+pub type Reading =
+  | same_total  // Every line has the same total.
+  | own_step    // Every line has its own steady step, which may be zero or negative.
+  | same_steps  // Every line has the same first step, and the same second step.
+
+// Whether a reading fits the whole square, if the missing panel has this many figures.
+pub spec fn fits(reading: Reading, direction: Direction, visible: Visible, missing: Int) -> Bool {
+  lines = direction.lines(visible, :count)
+  [a, b, c] = lines.first
+  [d, e, f] = lines.second
+  [g, h] = lines.open
+  match reading {
+    :same_total => a + b + c == d + e + f == g + h + missing
+    :own_step => b - a == c - b and e - d == f - e and h - g == missing - h
+    :same_steps => b - a == e - d == h - g and c - b == f - e == missing - h
+  }
+}
