@@ -1,19 +1,6 @@
 # Notes
 
 ## Open questions about the spec
-- **Should the check know more rules about counts?** A student can defend a wrong choice by a rule
-  that it doesn't know. These three do that in about 1 question in 300 on medium, 1 in 200 on hard
-  and 1 in 100 with `--count difference`, and never did on easy (30,000 questions each).
-  - Each line has its own steady step. With `--seed 7 --count sum`, 7-720 has 1 2 3, 2 4 6 and 2 5.
-    The key says F, with 7 figures, but E has 8. This is the rarest, at 1 in 15,000 on medium.
-  - Every line has the same total. With `--seed 7`, 7-322 has 3 3 4, 3 3 4 and 3 2. The key says H,
-    the overlay, with 4 figures, but B has 5.
-  - Every line has the same two steps. With `--seed 7`, 7-1529 has 2 2 3, 4 4 5 and 3 3. The key
-    says 5 figures, and 4 is offered.
-
-  The spec only asks about known rules, and medium has to keep its pictures, so these are still
-  made. I'd add all three. No letter would change, but at least that many questions would get a new
-  square, and their old keys couldn't be made again.
 - **May a square come up twice?** On medium, three `increase`s allow under 10,000 squares. With
   `--seed 7`, 7-040 and 7-052 have the same one, as does some pair in 3% of sets of 20. About 6% of
   the time two such sets share one, as 4-003 and 7-013 do, and then a key shows the other's missing
@@ -39,7 +26,8 @@
 
 ## What must always hold
 1. No question has two defensible answers: every known rule that fits the visible panels, along the
-   rows or down the columns, predicts the same missing panel.
+   rows or down the columns, predicts the same missing panel. Nor does any of README.md's three
+   other readings of the counts fit them and give a count that a choice has but the answer doesn't.
 2. Exactly one choice is right, and each of the others breaks a rule that the key states.
 3. Picking the choice with the most common features never singles out the answer, whether they're
    counted among the choices or among the eight visible panels. That holds for shape, count and
@@ -60,6 +48,8 @@
 - The check also knows rules that are never asked: sums and differences of corners, and same or one
   of each for whole arrangements. A rule that predicts something undrawable, such as ten figures,
   still discards the question.
+- The three other readings of the counts are never asked, and one that leads to no choice does no
+  harm. 7-003 has 1 2 3, 2 4 6 and 1 3, which could end in 5, but no choice has 5, so it stays.
 - An overlay combines the places of the figures, on a three-by-three grid inside each panel. That
   decides how many figures there are, so it stands in for the count rule.
 - A wrong choice may break more than one rule, so long as the key names each break. Three break one
@@ -67,4 +57,4 @@
 - A wrong count is within two of the right one. A wrong arrangement adds, drops or moves one figure.
 - When shape and shading are both one of each, a shape doesn't always have the same shading.
 - Medium with no named rule, whether or not `--level medium` is written, keeps the letters that it
-  has always had for every seed. It keeps its pictures too, unless one would break rule 3.
+  has always had for every seed. It keeps its pictures too, unless one would break rule 1 or 3.

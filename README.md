@@ -44,6 +44,13 @@ but `same` on hard.
 The choices are every mix of two shapes, two arrangements and two shadings. They're dealt first, the
 answer is drawn from them by lot, and only then is the square built to lead to it.
 
+A student may also read the counts in a way that's never asked. So these three readings are tried on
+every question, overlays too, along the rows and down the columns. If one of them leads to a wrong
+choice, the question gets another square.
+- Every line has the same total.
+- Every line has its own steady step, which may be zero or negative.
+- Every line has the same first step, and the same second step.
+
 ## Guessing
 The choices alone don't help: a guess is right 12.5% of the time. **A trick that also looks at the
 square can do far better.** This is how often five tricks were right on 30,000 questions, counting
@@ -65,8 +72,9 @@ every question that has just those rules.
 **Proved:**
 - The eight choices all differ, and in shape, count, places and shading, each is exactly as common
   as every other. So picking the one with the most common features is always an eight-way tie.
-- For each rule, the program finds exactly the value that would complete the square, if there is
-  one. It reads the right features of the right panels, and its quarter turn is clockwise.
+- For each rule and each reading, the program finds exactly the value that would complete the
+  square, if there is one. It reads the right features of the right panels, and its quarter turn is
+  clockwise.
 - A question has a known rule for shape, one for count or places and one for shading, and any rule
   that you named is the one used. Which rules a level chooses is only tested.
 - The search for a square ends, and never changes the choices or the answer that were drawn. The
@@ -83,9 +91,9 @@ every question that has just those rules.
   name that's taken, which some shared folders don't do when two runs save at once.
 
 **Checked on every question,** with a proof that no question can exist without these being true:
-- Every known rule that fits the visible panels, by rows or by columns, predicts the answer. A rule
-  that the program doesn't know, such as that every row has the same total, can lead to another
-  choice. NOTES.md says how often.
+- Every known rule that fits the visible panels, by rows or by columns, predicts the answer.
+- None of the three other readings of the counts leads to a wrong choice. An argument that's neither
+  a known rule nor one of those still could.
 - The answer obeys the key's three rules, and each other choice breaks at least one.
 - Among the visible panels, some wrong choice is at least as common as the answer in shape, count,
   places and shading at once. So the most common features never single out the answer, whichever of
@@ -100,8 +108,9 @@ every question that has just those rules.
 - That a key's text fits. Everything that it can say stays above the dividing line or beside its own
   choice, and on the paper, when it's set in Helvetica or Arial.
 - That a question is always found. For every rule, answer and wrong value, tests sample how often a
-  try works (for places, one wrong value stands for all). At the lowest rates that they accept, the
-  chance of running out of tries is below 10^-40 a question. The program would then exit with 101.
+  try works (for places, one wrong value of each count stands for all). At the lowest rates that
+  they accept, the chance of running out of tries is below 10^-40 a question. The program would then
+  exit with 101.
 - That guessing from the choices alone is right one time in eight, and the rates in the table above.
   A student who has the program can make a key from the seed that's printed on its sheet.
 - That one set's letters don't help with another. For one seed, all 900 mixes of level and named

@@ -73,7 +73,7 @@ fn lead_to(edit rng: Rng, plan: Plan, dealt: Choices, answer: ChoiceIndex) -> Qu
     if is_in_lockstep(plan, visible) { continue }
     return Draft { visible, choices: dealt, rules: plan, answer }.check() catch flaw {
       match flaw {
-        :ambiguous(_) | :gameable => continue
+        :ambiguous(_) | :gameable | :arguable => continue
         :not_one_right => panic("the square was made to lead to the answer")
       }
     }

@@ -1,5 +1,6 @@
 import random
 import ./panels { Feature }
+import ./readings { Reading }
 import ./rules { Direction, Pattern, applies }
 import ./squares { askable_rules, is_at_least_one_in, with_values }
 
@@ -41,18 +42,27 @@ fn all_offers(feature: Feature) -> List<Offer> {
     ends.flat_map(end => {
       decoys = ends.filter(other => tracks.is_near(feature, end, other))
 
-      // A wrong set of places is never shown on purpose, so one of them stands for all.
-      used = if feature == :places { decoys[..1] } else { decoys[..] }
+      // A wrong set of places is never shown on purpose, so one of each count stands for all.
+      var counts = Set<Int>()
+      used = decoys.filter(decoy => feature != :places or counts.add(decoy.count_ones()))
       used.map(decoy => Offer { rule, end, decoy })
     })
   })
 }
 
-// Whether no known rule about this track's feature disagrees with its ending.
+// Whether no known rule about this track's feature disagrees with its ending, and no reading of the
+// counts leads to its decoy.
 fn is_clear(offer: Offer, values: [Value; 8]) -> Bool {
   feature = offer.rule.feature
   visible = with_values(feature, values)
   answer = blank.having(feature, offer.end)
+  wrong_count = blank.having(feature, offer.decoy).value(:count)
+  is_arguable = wrong_count != answer.value(:count)
+    and Reading.all.any(
+      reading => Direction.all.any(direction => reading.predict(direction, visible) == wrong_count)
+    )
+  if is_arguable { return false }
+
   shown: List<Feature> = if feature is :count | :places { [:count, :places] } else { [feature] }
   shown.all(other => Pattern.all.all(pattern => Direction.all.all(direction => {
     predicted = Rule { feature: other, pattern, direction }.predict(visible)
@@ -102,7 +112,7 @@ test "one shading track in ten is clear, and out of step with the shapes" {
   }
 }
 
-// The same, through the real search. Each offer of a count or of places gets several turns.
+// The same, through the real search. Each offer of a count or of places gets at least two turns.
 test "every offer of shapes, with every offer of shadings, leads to a question" {
   set_time_limit(120s)
   figures = all_offers(:count) + all_offers(:places)
@@ -126,7 +136,7 @@ test "every offer of shapes, with every offer of shadings, leads to a question" 
     }
   }
 
-  expect made == 176 * 104 and figures.size == 288 + 3328
+  expect made == 176 * 104 and figures.size == 288 + 7904
 }
 
 // A guesser who never looks at the square should be right one time in eight, which is 500 of 4,000

@@ -13,6 +13,7 @@ pub type Flaw =
   | ambiguous(Rule)  // This rule fits the visible panels too, and predicts something else.
   | not_one_right    // The stated rules don't pick out the answer, and only the answer.
   | gameable         // The answer looks more like the visible panels than any other choice does.
+  | arguable         // Another reading of the counts leads to a wrong choice, and that's all.
 
 pub type Question {
   pub readonly visible: Visible,
@@ -147,6 +148,23 @@ fn rival_rule(visible: Visible, answer: Panel) -> Rule? {
   none
 }
 
+// Whether a reading of the counts gives one that some choice has, but the answer doesn't.
+fn is_arguable(visible: Visible, panels: [Panel; 8], answer: Panel) -> Bool {
+  claim result == not is_beyond_argument(visible, panels, answer)
+
+  for reading in Reading.all {
+    for direction in Direction.all {
+      count = reading.predict(direction, visible) else continue
+      if count != answer.value(:count) and panels.any(panel => panel.value(:count) == count) {
+        prove fits(reading, direction, visible, count)
+        return true
+      }
+    }
+  }
+
+  false
+}
+
 // Whether some tally singles out the answer.
 fn is_gameable(visible: Visible, offered: Choices, answer: ChoiceIndex) -> Bool {
   claim result == not has_match(visible, offered.panels, offered.panels[answer])
@@ -178,6 +196,7 @@ pub fn Draft.check(self) -> Question {
   // A sound draft is never discarded. The tests that a square is always found rely on this.
   claim if is_unambiguous(@visible, @choices.panels[@answer])
       and has_match(@visible, @choices.panels, @choices.panels[@answer])
+      and is_beyond_argument(@visible, @choices.panels, @choices.panels[@answer])
       and every choice in 0..8 {
         obeys_all(@rules, @visible, @choices.panels[choice]) == (choice == @answer)
       } {
@@ -194,6 +213,7 @@ pub fn Draft.check(self) -> Question {
   }
 
   if is_gameable(@visible, @choices, @answer) { fail Flaw.gameable }
+  if is_arguable(@visible, panels, answer) { fail Flaw.arguable }
 
   Question { visible: @visible, choices: @choices, rules: @rules, answer: @answer }
 }

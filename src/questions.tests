@@ -75,6 +75,14 @@ test "two rules that fit and agree are no flaw" {
   expect draft(:increase, [1, 2, 3, 2, 3, 4, 3, 4], 5).check().missing_panel().value(:count) == 5
 }
 
+test "another reading of the counts discards the draft only if a wrong choice has its count" {
+  // The rows are sums, which makes 8, but each adds up to 14, which makes 6.
+  counts = [2, 5, 7, 6, 1, 7, 4, 4]
+  expect draft(:sum, counts, 8, panel(:star, pips[6], :black)).check() fails :arguable
+  expect draft(:sum, counts, 8, panel(:star, pips[7], :black)).check().missing_panel().value(:count)
+    == 8
+}
+
 test "the stated rules have to hold, and have to rule out every other choice" {
   sound = sound_draft()
   expect Draft { ..sound, answer: (sound.answer + 1) % 8 }.check() fails :ambiguous(_)

@@ -19,3 +19,20 @@ pub spec fn fits(reading: Reading, direction: Direction, visible: Visible, missi
     :same_steps => b - a == e - d == h - g and c - b == f - e == missing - h
   }
 }
+
+// Returns the count that a reading gives the missing panel, or none if it doesn't fit.
+pub fn Reading.predict(self, direction: Direction, visible: Visible) -> Int? {
+  claim every missing: Int {
+    fits(self, direction, visible, missing) == (result == missing)
+  }
+
+  lines = direction.lines(visible, :count)
+  [a, b, c] = lines.first
+  [d, e, f] = lines.second
+  [g, h] = lines.open
+  match self {
+    :same_total => if a + b + c == d + e + f { a + b + c - g - h } else { none }
+    :own_step => if a + c == 2 * b and d + f == 2 * e { 2 * h - g } else { none }
+    :same_steps => if d - a == e - b == f - c and g - a == h - b { c + g - a } else { none }
+  }
+}
