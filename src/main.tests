@@ -303,3 +303,41 @@ test "a square stays if another reading of its counts leads to no choice" with s
       == CommandResult { stdout: "7-001 D\n7-002 C\n7-003 B\n" }
   })
 }
+
+const increases = "--shape increase --count increase --shading increase"
+
+// With three increases and seed 2445, questions 2 and 3 both had this square.
+fn repeated_sheet(number: Int, checksum: u32) -> OldSheet {
+  OldSheet {
+    request: Request { level: :medium, shape: :increase, count: :increase, shading: :increase },
+    seed: 2445,
+    number,
+    visible: square(
+      [4, 5, 6, 4, 5, 6, 3, 4],
+      :count,
+      [7, 8, 9, 4, 5, 6, 2, 3],
+      [1, 2, 3, 0, 1, 2, 2, 3],
+    ),
+    checksum,
+  }
+}
+
+test "the earlier of two questions with one square keeps it, and no letter changes" with scenarios {
+  with_tool(() => {
+    _ = repeated_sheet(2, 0x6a8285d3).plant()
+    expect letters("out -n 6 --seed 2445 {increases}") == "ADGHHH"
+  })
+}
+
+test "the later of them gets another square, and its old sheet is refused" with scenarios {
+  with_tool(() => {
+    svg = repeated_sheet(3, 0x4fbdfcc9).plant()
+    expect run_command("out -n 3 --seed 2445 {increases}") == CommandResult {
+      exit_code: 1,
+      stdout: "2445-001 A\n2445-002 D\n",
+      stderr: "pattern-square: 2445-003-question.svg {taken}",
+    }
+
+    expect saved("out/2445-003-question.svg") == svg and read_file("out/2445-003-key.svg") is none
+  })
+}
