@@ -52,6 +52,12 @@ fn run(options: Options) {
         == (options.level, options.shape, options.count, options.shading)
   }
 
+  // No two of the first 200 sheets show the same square.
+  claim before sheet.draw(_, visible, _) {
+    sheet.draw.calls.size >= 200
+      or every sheet.draw(_, earlier, _) returned _ { earlier != visible }
+  }
+
   // A printed line has the name that was just saved, and that question's answer.
   claim before Console.print(line) {
     last saving.save_pair(_, name, _, _) returned _

@@ -293,7 +293,7 @@ def check_question(name, printed):
         assert favorites(choices, visible, features) != {letter}, features
     stated = check_key(xml.parse(f"out/{name}-key.svg").getroot(), name, visible, choices, letter)
     check_fairness(visible, choices.values(), choices[letter], stated)
-    return stated.values()
+    return tuple(tuple(panel.values()) for panel in visible), stated.values()
 
 
 # Asking for questions. These are the rules that README.md promises at each level.
@@ -317,10 +317,13 @@ def sit(count, seed, level, names=(None, None, None)):
     answers = run.stdout.splitlines()
     assert len(answers) == count
 
-    stated = defaultdict(set)
-    for line in answers:
+    stated, first_with = defaultdict(set), {}
+    for number, line in enumerate(answers, 1):
         try:
-            for option, rule in zip(OPTIONS, check_question(*line.split()), strict=True):
+            square, rules = check_question(*line.split())
+            earlier = first_with.setdefault(square, number)
+            assert earlier == number or number > 200, f"question {earlier} has the same square"
+            for option, rule in zip(OPTIONS, rules, strict=True):
                 stated[option].add(rule)
         except Exception:
             print(f"question {line} failed, from: {' '.join(arguments)}")
@@ -346,6 +349,10 @@ for option, rules in OPTIONS.items():
     for rule in rules:
         names = [rule if each == option else None for each in OPTIONS]
         assert sit(30, 3, "hard", names)[option] == promised("hard", names)[option], names
+
+# These sets have the fewest squares to choose from, so they're the likeliest to repeat one.
+for rule in ["increase", "decrease"]:
+    assert sit(200, 7, "medium", [rule] * 3) == promised("medium", [rule] * 3), rule
 
 # Every mix of a level and named rules keeps to them.
 for level, *names in product(LEVELS, *([None, *rules] for rules in OPTIONS.values())):
