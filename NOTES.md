@@ -1,12 +1,6 @@
 # Notes
 
 ## Open questions about the spec
-- **May a square come up twice?** On medium, three `increase`s allow under 10,000 squares. With
-  `--seed 7`, 7-040 and 7-052 have the same one, as does some pair in 3% of sets of 20. About 6% of
-  the time two such sets share one, as 4-003 and 7-013 do, and then a key shows the other's missing
-  panel, against rule 7. With no named rule it's rare: of 900 sets of 100, one had a repeat. A set
-  could skip its own repeats until the squares ran out, which would change those questions. Two sets
-  can't be kept apart without a record of what's been made.
 - **Should a sheet show its seed?** A student who has the program can type in the seed, try each
   level and get the key, against rule 5. The name also leaves out the level and the named rules, so
   one seed's easy and hard keys are both headed "Key to question 7-001". A code made from the
@@ -36,9 +30,11 @@
 5. The question's sheet doesn't give the answer away.
 6. A question that I've handed out never loses its key, or gets another question's key.
 7. The keys to one set of questions never give away the answers to a different set. If two runs
-   differ in the seed, the level or any named rule, their letters agree only by chance.
+   differ in the seed, the level or any named rule, their letters agree only by chance. Two sets
+   may share a square by chance.
 8. The same seed and options make the same questions, and asking for more leaves the earlier ones
    as they were.
+9. No two of a set's first 200 questions show the same eight panels, whatever the options.
 
 ## Other rules
 - A panel has 1 to 9 figures of one shape and one shading. Under a rule about their number, they
@@ -50,6 +46,8 @@
   still discards the question.
 - The three other readings of the counts are never asked, and one that leads to no choice does no
   harm. 7-003 has 1 2 3, 2 4 6 and 1 3, which could end in 5, but no choice has 5, so it stays.
+- Of two questions that would have the same square, the earlier keeps it and the later gets another.
+- A question that gets another square keeps its name, its eight choices, its rules and its letter.
 - An overlay combines the places of the figures, on a three-by-three grid inside each panel. That
   decides how many figures there are, so it stands in for the count rule.
 - A wrong choice may break more than one rule, so long as the key names each break. Three break one
@@ -57,4 +55,4 @@
 - A wrong count is within two of the right one. A wrong arrangement adds, drops or moves one figure.
 - When shape and shading are both one of each, a shape doesn't always have the same shading.
 - Medium with no named rule, whether or not `--level medium` is written, keeps the letters that it
-  has always had for every seed. It keeps its pictures too, unless one would break rule 1 or 3.
+  has always had for every seed. It keeps its pictures too, unless one would break rule 1, 3 or 9.

@@ -17,8 +17,8 @@ it does if it can't save. A wrong command line exits with 2.
 One seed can serve for several sets, each in its own folder: another level or another named rule
 gives unrelated questions and answers. Their names are the same, so keep each set with its own keys.
 
-Each question is made on its own, so a square can come up twice, in one set or in two. That's rare
-unless you name all three rules. With three `increase`s on medium, half of the sets of 100 have one.
+No square comes twice among a set's first 200 questions. From question 201 on, one may repeat, and two
+sets may share one by chance.
 
 ## The rules
 Shape, count and shading each get a rule. `--level` (easy, medium or hard) chooses them, and
@@ -79,6 +79,7 @@ every question that has just those rules.
   that you named is the one used. Which rules a level chooses is only tested.
 - The search for a square ends, and never changes the choices or the answer that were drawn. The
   checks below reject no square that meets them. That the search finds one is only tested.
+- No two of a set's first 200 sheets are drawn from the same eight panels in the same order.
 - A question depends on nothing but its seed, its number, the level and the named rules.
 - Unless saving fails, as many questions as you asked for are saved, numbered from 1, and each one's
   answer is printed. The exit codes are only tested.
@@ -101,7 +102,7 @@ every question that has just those rules.
 
 **Only tested:**
 - The table of known rules, which the proofs take as given.
-- The pictures and the key's sentences. test/solve.py (Python 3.10 or later) solves 2,970 questions
+- The pictures and the key's sentences. test/solve.py (Python 3.10 or later) solves 3,370 questions
   from their SVG alone, with its own copy of the rules, and checks each key against them. They cover
   all 900 mixes of level and named rules. It also checks that no sheet carries a mark, and that the
   levels and the wrong choices are as described here and in NOTES.md.
@@ -109,8 +110,9 @@ every question that has just those rules.
   choice, and on the paper, when it's set in Helvetica or Arial.
 - That a question is always found. For every rule, answer and wrong value, tests sample how often a
   try works (for places, one wrong value of each count stands for all). At the lowest rates that
-  they accept, the chance of running out of tries is below 10^-40 a question. The program would then
-  exit with 101.
+  they accept, the chance of running out of tries is below 10^-40 a question, if none of its squares
+  is taken. Tests also find at least 36 squares for any rules and choices, and the chance that a
+  set's other questions take them all is below 10^-10. Either way, the program would exit with 101.
 - That guessing from the choices alone is right one time in eight, and the rates in the table above.
   A student who has the program can make a key from the seed that's printed on its sheet.
 - That one set's letters don't help with another. For one seed, all 900 mixes of level and named

@@ -3,6 +3,7 @@ import ./levels { Request }
 import ./panels { Feature, Panel }
 import ./questions { Question }
 import ./rules { Visible }
+import ./sets { set_of, three_increases }
 
 type Trick =
   | most_common   // The most matches among the visible panels.
@@ -39,13 +40,6 @@ fn percent_right(trick: Trick, set: [Question]) -> F64 {
   100.0 * wins / F64(set.size)
 }
 
-const three_increases = Request {
-  level: :medium,
-  shape: :increase,
-  count: :increase,
-  shading: :increase,
-}
-
 // README.md has this table. On 3,000 questions, a rate's standard deviation is under one point.
 test "each trick is right as often as README.md says" {
   set_time_limit(120s)
@@ -56,7 +50,7 @@ test "each trick is right as often as README.md says" {
     (three_increases, [4, 29, 5, 70, 13]),
     (Request { level: :easy, count: :same }, [0, 15, 33, 0, 100]),
   )
-  set = List.filled_by(3000, i => request.question(7, i + 1))
+  set = set_of(request, 7, 3000)
   for i, trick in Trick.all {
     expect (percent_right(trick, set) - F64(percents[i])).abs() < 3.0
   }

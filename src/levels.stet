@@ -4,7 +4,7 @@ import xxh
 import ./maker { Plan }
 import ./panels { Feature }
 import ./questions { Question }
-import ./rules { Direction, Pattern, Rule, applies }
+import ./rules { Direction, Pattern, Rule, Visible, applies }
 import ./tracks { pick }
 
 pub type Level = easy | medium | hard
@@ -85,12 +85,18 @@ fn Request.stream(self, seed: Int, number: Int) -> Rng {
   random.new(xxh.xxh64("{seed} {number} {@level.name} {named}"))
 }
 
+// A set's first 200 questions all have different squares. After that, one may repeat.
+pub const without_repeats = 200
+
 // Returns the question with this number, counting from 1, in the request's set for a seed.
-pub fn Request.question(self, seed: Int, number: Int) -> Question uses nothing {
+// `earlier` has the squares of the questions before it, as far as the 200th.
+pub fn Request.question(self, seed: Int, number: Int, earlier: [Visible]) -> Question uses nothing {
   claim terminates
   claim @is_met_by(result.rules)
+  claim if number <= without_repeats { not earlier.has(result.visible) }
 
   var rng = @stream(seed, number)
   plan = @plan(edit rng)
-  maker.make(edit rng, plan)
+  if number > without_repeats { return maker.make(edit rng, plan) }
+  maker.make(edit rng, plan, earlier)
 }

@@ -1,6 +1,7 @@
 import random
 import ./choices { ChoiceIndex, letter }
 import ./maker
+import ./sets { set_of, three_increases }
 
 test "any request gives known rules, and a question with the patterns that it named" (
   request: Request,
@@ -36,7 +37,7 @@ test "each level has its own rules, and only hard ones run down the columns" {
 }
 
 fn answers(request: Request, seed: Int, count: Size) -> List<ChoiceIndex> {
-  List.filled_by(count, i => request.question(seed, i + 1).answer)
+  set_of(request, seed, count).map(question => question.answer)
 }
 
 fn unnamed_or<T: Copy>(patterns: [T]) -> List<T?> {
@@ -109,7 +110,7 @@ test "one set's keys don't help with another, even with the letters swapped or m
 }
 
 test "a question whose first square gives its places away gets another, and keeps its letter" {
-  question = Request { level: :medium }.question(4711, 1887)
+  question = set_of(Request { level: :medium }, 4711, 1887)[1886]
   scores = question.choices.panels.map(
     choice => question.visible.count(seen => seen.shape == choice.shape)
       + question.visible.count(seen => seen.places == choice.places)
@@ -117,4 +118,21 @@ test "a question whose first square gives its places away gets another, and keep
   )
   expect letter(question.answer) == "G"
   expect scores.count(score => score >= scores[question.answer]) > 1
+}
+
+fn different_squares(set: [Question]) -> Int { Set.of(set.map(question => question.visible)).size }
+
+test "no square comes twice in a set's first 200 questions" (request: Request, seed: Int) {
+  set_time_limit(120s)
+  expect different_squares(set_of(request, seed, 200)) == 200
+  expect different_squares(set_of(three_increases, seed, 200)) == 200
+}
+
+test "question 200 gets another square if its own is taken, but question 201 doesn't" {
+  number = each(200, 201)
+  alone = three_increases.question(7, number, [])
+  after = three_increases.question(7, number, [alone.visible])
+  expect (after.visible == alone.visible) == (number == 201)
+  expect (after.choices.panels, after.rules, after.answer)
+    == (alone.choices.panels, alone.rules, alone.answer)
 }

@@ -6,8 +6,8 @@ import io
 import system
 import ./choices { letter }
 import ./key
-import ./levels { BasicPattern, Level, Request }
-import ./rules { Pattern }
+import ./levels { BasicPattern, Level, Request, without_repeats }
+import ./rules { Pattern, Visible }
 import ./saving { Taken }
 import ./sheet
 
@@ -45,11 +45,21 @@ fn run(options: Options) {
 
   // A question depends on just its name and the rules that were asked for, and not on how many.
   claim before saving.save_pair(_, name, _, _) {
-    last Request.question(asked, from_seed, nth) returned _
+    last Request.question(asked, from_seed, nth, _) returned _
       and name == "{from_seed}-{nth.zero_pad(3)}"
       and (options.seed is none or options.seed == from_seed)
       and (asked.level, asked.shape, asked.count, asked.shading)
         == (options.level, options.shape, options.count, options.shading)
+  }
+
+  // It's also given the squares of the questions before it, which depend on no more than that.
+  claim before Request.question(_, _, nth, given) {
+    if nth == 1 {
+      given.is_empty()
+    } else {
+      last Request.question(_, _, _, before) returned previous
+        and given == if nth - 1 <= without_repeats { before + [previous.visible] } else { before }
+    }
   }
 
   // No two of the first 200 sheets show the same square.
@@ -66,7 +76,7 @@ fn run(options: Options) {
   }
 
   // The questions are numbered from 1, and it only succeeds if all of them were saved and printed.
-  claim before Request.question(_, _, nth) { nth == saving.save_pair.calls.size + 1 }
+  claim before Request.question(_, _, nth, _) { nth == saving.save_pair.calls.size + 1 }
   claim if succeeds {
     saving.save_pair.calls.size == options.questions
       and Console.print.calls.size == options.questions
@@ -82,8 +92,14 @@ fn run(options: Options) {
   }
 
   io.make_folders(folder)
+  var squares = List<Visible>()
   for number in 1..=options.questions {
-    question = request.question(seed, number)
+    invariant number > without_repeats + 1
+      or every sheet.draw(_, shown, _) returned _ { squares.has(shown) }
+
+    question = request.question(seed, number, squares)
+    if number <= without_repeats { squares.push(question.visible) }
+
     name = "{seed}-{number.zero_pad(3)}"
     page = sheet.draw(name, question.visible, question.choices)
     saving.save_pair(folder, name, page, key.draw(name, question))

@@ -2,6 +2,7 @@
 import crc
 import server/scenarios { CommandResult, check_concurrent, read_file, remove_file, run_command }
 import ./rules { Visible }
+import ./sets { set_of, three_increases }
 import ./squares { square }
 
 fn with_tool(scene: fn()) {
@@ -196,7 +197,7 @@ data OldSheet { request: Request, seed: Int, number: Int, visible: Visible, chec
 // has today, so the checksum also shows that they're the same, and in the same order.
 fn OldSheet.plant(self) -> Text {
   name = "{@seed}-{@number.zero_pad(3)}"
-  svg = sheet.draw(name, @visible, @request.question(@seed, @number).choices)
+  svg = sheet.draw(name, @visible, set_of(@request, @seed, @number)[@number - 1].choices)
   expect crc.crc32(0, svg) == @checksum
   scenarios.write_file("out/{name}-question.svg", svg)
   svg
@@ -309,7 +310,7 @@ const increases = "--shape increase --count increase --shading increase"
 // With three increases and seed 2445, questions 2 and 3 both had this square.
 fn repeated_sheet(number: Int, checksum: u32) -> OldSheet {
   OldSheet {
-    request: Request { level: :medium, shape: :increase, count: :increase, shading: :increase },
+    request: three_increases,
     seed: 2445,
     number,
     visible: square(

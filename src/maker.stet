@@ -58,19 +58,27 @@ fn is_in_lockstep(plan: Plan, visible: Visible) -> Bool {
     and Set.of(visible.map(panel => (panel.shape, panel.shading))).size == 3
 }
 
-// In every case, tests find that at least one draft in 1,000 passes. So only a bug uses these up.
+// In every case, tests find that at least one draft in 1,000 passes, and that there are far more
+// squares than a set will take. So only a bug uses these up.
 const max_drafts = 100_000
 
-// Builds a square that leads to one of the choices.
-fn lead_to(edit rng: Rng, plan: Plan, dealt: Choices, answer: ChoiceIndex) -> Question {
+// Builds a square that leads to one of the choices, and isn't taken.
+fn lead_to(
+  edit rng: Rng,
+  plan: Plan,
+  dealt: Choices,
+  answer: ChoiceIndex,
+  taken: [Visible],
+) -> Question {
   // A discarded draft doesn't deal or draw again, or the answers whose squares are easier to make
   // would turn up more often.
   claim result.choices.panels == dealt.panels and result.answer == answer
   claim result.rules == plan
+  claim not taken.has(result.visible)
 
   for _ in 0..max_drafts {
     visible = invent_square(edit rng, plan, dealt, dealt.panels[answer])
-    if is_in_lockstep(plan, visible) { continue }
+    if is_in_lockstep(plan, visible) or taken.has(visible) { continue }
     return Draft { visible, choices: dealt, rules: plan, answer }.check() catch flaw {
       match flaw {
         :ambiguous(_) | :gameable | :arguable => continue
@@ -84,18 +92,19 @@ fn lead_to(edit rng: Rng, plan: Plan, dealt: Choices, answer: ChoiceIndex) -> Qu
 
 // The choices come first, then the answer is drawn from them by lot, and only then is a square made
 // to lead to it. So nothing about the choices says which is right.
-pub fn make(edit rng: Rng, plan: Plan) -> Question {
+pub fn make(edit rng: Rng, plan: Plan, taken: [Visible] = []) -> Question {
   claim terminates
   claim result.rules == plan
+  claim not taken.has(result.visible)
 
   // There's one deal and one search, whose question is returned whatever it looks like.
   claim deal_choices.calls.size == 1 and lead_to.calls.size == 1
   claim last deal_choices returned offered
-    and last lead_to(_, _, _, drawn) returned _
+    and last lead_to(_, _, _, drawn, _) returned _
     and result.choices.panels == offered.panels
     and result.answer == drawn
 
   dealt = deal_choices(edit rng, plan)
   answer = rng.below(8)
-  lead_to(edit rng, plan, dealt, answer)
+  lead_to(edit rng, plan, dealt, answer, taken)
 }

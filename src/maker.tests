@@ -112,6 +112,22 @@ test "one shading track in ten is clear, and out of step with the shapes" {
   }
 }
 
+// Deals the choices that three offers make, and searches for a square.
+fn square_for(edit rng: Rng, offers: [Offer; 3], taken: [Visible]) -> Visible {
+  var right = blank, wrong = blank
+  for offer in offers {
+    right = right.having(offer.rule.feature, offer.end)
+    wrong = wrong.having(offer.rule.feature, offer.decoy)
+  }
+
+  dealt = Choices.deal(edit rng, right, wrong)
+  answer = dealt.panels.find(right) else panic("it wasn't dealt")
+  question =
+    lead_to(edit rng, [offers[0].rule, offers[1].rule, offers[2].rule], dealt, answer, taken)
+  expect question.missing_panel() == right
+  question.visible
+}
+
 // The same, through the real search. Each offer of a count or of places gets at least two turns.
 test "every offer of shapes, with every offer of shadings, leads to a question" {
   set_time_limit(120s)
@@ -121,22 +137,55 @@ test "every offer of shapes, with every offer of shadings, leads to a question" 
   for shape in all_offers(:shape) {
     for shading in shadings {
       offers = [shape, figures[made % figures.size], shading]
-      var right = blank, wrong = blank
-      for offer in offers {
-        right = right.having(offer.rule.feature, offer.end)
-        wrong = wrong.having(offer.rule.feature, offer.decoy)
-      }
-
-      dealt = Choices.deal(edit rng, right, wrong)
-      answer = dealt.panels.find(right) else panic("it wasn't dealt")
-      question = lead_to(edit rng, [shape.rule, offers[1].rule, shading.rule], dealt, answer)
-      expect question.missing_panel() == right
-      expect question.visible.all(panel => panel.places != 0)
+      expect square_for(edit rng, offers, []).all(panel => panel.places != 0)
       made += 1
     }
   }
 
   expect made == 176 * 104 and figures.size == 288 + 7904
+}
+
+// Whether at least this many different tracks turn up for an offer, and are clear.
+fn has_clear_tracks(edit rng: Rng, offer: Offer, wanted: Int) -> Bool {
+  var found = Set<[Value; 8]>()
+  for _ in 0..30 * wanted {
+    values = invent_for(edit rng, offer)
+    if is_clear(offer, values) { found.add(values) }
+    if found.size == wanted { return true }
+  }
+
+  false
+}
+
+// With one good track of shapes, that makes 36 squares. Only questions with the same missing panel
+// can take them, and no panel is the answer as often as one time in 29. So the chance that a set
+// uses them up is below 10^-10. The fewest are for counts that increase to 4.
+test "every offer has 18 clear tracks of counts or places, or two of shadings" {
+  set_time_limit(120s)
+  (feature, wanted) = each((Feature.count, 18), (Feature.places, 18), (Feature.shading, 2))
+  var rng = random.new(1)
+  for offer in all_offers(feature) { expect has_clear_tracks(edit rng, offer, wanted) }
+}
+
+// The same, through the real search, for the plans that have the fewest squares.
+test "every offer of three steady changes leads to 36 different squares" {
+  set_time_limit(120s)
+  rules =
+    plan(each(Pattern.increase, :decrease), each(Pattern.increase, :decrease), :increase, :rows)
+  offers = rules.map(rule => all_offers(rule.feature).filter(offer => offer.rule == rule))
+  var rng = random.new(1)
+  for shape in offers[0] {
+    for count in offers[1] {
+      for shading in offers[2] {
+        var taken = List<Visible>()
+        for _ in 0..36 {
+          taken.push(square_for(edit rng, [shape, count, shading], taken))
+        }
+
+        expect Set.of(taken).size == 36
+      }
+    }
+  }
 }
 
 // A guesser who never looks at the square should be right one time in eight, which is 500 of 4,000
