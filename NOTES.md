@@ -48,6 +48,8 @@
   harm. 7-003 has 1 2 3, 2 4 6 and 1 3, which could end in 5, but no choice has 5, so it stays.
 - Of two questions that would have the same square, the earlier keeps it and the later gets another.
 - A question that gets another square keeps its name, its eight choices, its rules and its letter.
+  Every other sheet and key is what it was, byte for byte. So among the first 200, the new square is
+  never one that a later question already has, even if that question wasn't asked for.
 - An overlay combines the places of the figures, on a three-by-three grid inside each panel. That
   decides how many figures there are, so it stands in for the count rule.
 - A wrong choice may break more than one rule, so long as the key names each break. Three break one

@@ -80,6 +80,10 @@ every question that has just those rules.
 - The search for a square ends, and never changes the choices or the answer that were drawn. The
   checks below reject no square that meets them. That the search finds one is only tested.
 - No two of a set's first 200 sheets are drawn from the same eight panels in the same order.
+- A question keeps the first square that its search finds, unless that would be a repeat among the
+  first 200, or the search has passed over one with a second answer. Whichever square it gets, its
+  choices, rules and letter are the same, and it takes no later question's first square among the
+  200. That the first square is the one that earlier versions made is only tested.
 - A question depends on nothing but its seed, its number, the level and the named rules.
 - Unless saving fails, as many questions as you asked for are saved, numbered from 1, and each one's
   answer is printed. The exit codes are only tested.

@@ -1,7 +1,7 @@
 // Turns what the tutor asks for into questions, and chooses which rules each one hides.
 import random { Rng }
 import xxh
-import ./maker { Plan }
+import ./maker { Made, Plan }
 import ./panels { Feature }
 import ./questions { Question }
 import ./rules { Direction, Pattern, Rule, Visible, applies }
@@ -85,6 +85,18 @@ fn Request.stream(self, seed: Int, number: Int) -> Rng {
   random.new(xxh.xxh64("{seed} {number} {@level.name} {named}"))
 }
 
+fn Request.make(self, seed: Int, number: Int, taken: [Visible]) -> Made {
+  var rng = @stream(seed, number)
+  plan = @plan(edit rng)
+  maker.make(edit rng, plan, taken)
+}
+
+// Returns the square that a question has always had, unless that has a second answer.
+fn Request.own_square(self, seed: Int, number: Int) -> Visible? {
+  made = @make(seed, number, [])
+  if made.is_mended { none } else { made.question.visible }
+}
+
 // A set's first 200 questions all have different squares. After that, one may repeat.
 pub const without_repeats = 200
 
@@ -95,8 +107,38 @@ pub fn Request.question(self, seed: Int, number: Int, earlier: [Visible]) -> Que
   claim @is_met_by(result.rules)
   claim if number <= without_repeats { not earlier.has(result.visible) }
 
-  var rng = @stream(seed, number)
-  plan = @plan(edit rng)
-  if number > without_repeats { return maker.make(edit rng, plan) }
-  maker.make(edit rng, plan, earlier)
+  // It keeps its own square, unless that would be a repeat.
+  claim if @own_square(seed, number) is some(own)
+      and (number > without_repeats or not earlier.has(own)) {
+    result.visible == own
+  }
+
+  // If it gets another, that isn't a later question's own.
+  claim if @own_square(seed, number) != result.visible {
+    every later in number + 1..without_repeats + 1 { @own_square(seed, later) != result.visible }
+  }
+
+  // Whichever square it gets, it has the same choices, rules and letter.
+  claim {
+    alone = @make(seed, number, []).question
+    (result.choices.panels, result.rules, result.answer)
+      == (alone.choices.panels, alone.rules, alone.answer)
+  }
+
+  Made { question, is_mended } = @make(seed, number, [])
+  is_kept = not is_mended and not earlier.has(question.visible)
+  if is_kept or number > without_repeats { return question }
+
+  // The later questions count even if they weren't asked for, or asking for more would change this
+  // one.
+  var taken = copy earlier
+  for later in number + 1..without_repeats + 1 {
+    invariant every done in number + 1..later {
+      if @own_square(seed, done) is some(square) { taken.has(square) }
+    }
+
+    if @own_square(seed, later) is some(square) { taken.push(square) }
+  }
+
+  @make(seed, number, taken).question
 }

@@ -9,7 +9,7 @@ test "any request gives known rules, and a question with the patterns that it na
 ) {
   var rng = random.new(seed)
   plan = request.plan(edit rng)
-  [shape, count, shading] = maker.make(edit rng, plan).rules
+  [shape, count, shading] = maker.make(edit rng, plan).question.rules
   expect plan.all(rule => applies(rule.pattern, rule.feature))
   if request.shape is some(named) { expect shape.pattern.name == named.name }
   if request.count is some(pattern) { expect count.pattern == pattern }
@@ -135,4 +135,25 @@ test "question 200 gets another square if its own is taken, but question 201 doe
   expect (after.visible == alone.visible) == (number == 201)
   expect (after.choices.panels, after.rules, after.answer)
     == (alone.choices.panels, alone.rules, alone.answer)
+}
+
+test "a question that gets another square passes over a later question's" {
+  // The first would be a repeat, and the second would have a second answer.
+  (request, seed, number, later) = each(
+    (three_increases, 49, 91, 126),
+    (Request { ..three_increases, count: :difference }, 5872, 32, 144),
+  )
+  squares = set_of(request, seed, 200).map(question => question.visible)
+  next_free = request.make(seed, number, squares[..number - 1]).question.visible
+  expect squares[later - 1] == next_free and squares[number - 1] != next_free
+  expect set_of(request, seed, number)[number - 1].visible == squares[number - 1]
+}
+
+test "of the questions that have had a square, the first in the set keeps it" (seed: Int) {
+  set_time_limit(120s)
+  var seen = Set<Visible>()
+  for i, question in set_of(three_increases, seed, 200) {
+    own = three_increases.own_square(seed, i + 1) else continue
+    expect (question.visible == own) == seen.add(own)
+  }
 }

@@ -9,6 +9,10 @@ import ./tracks
 // A rule for the shape, one for the count or the places, and one for the shading.
 pub type Plan = [Rule; 3]
 
+// `is_mended` says that an earlier draft was discarded only because another reading of its counts
+// led to a wrong choice. Tutors may have that draft's sheet, from before the readings were tried.
+pub data Made { question: Question, is_mended: Bool }
+
 // The three rules of a plan overwrite all of this.
 const blank = Panel { shape: :circle, places: 0, shading: :white }
 
@@ -69,22 +73,28 @@ fn lead_to(
   dealt: Choices,
   answer: ChoiceIndex,
   taken: [Visible],
-) -> Question {
+) -> Made {
   // A discarded draft doesn't deal or draw again, or the answers whose squares are easier to make
   // would turn up more often.
-  claim result.choices.panels == dealt.panels and result.answer == answer
-  claim result.rules == plan
-  claim not taken.has(result.visible)
+  claim result.question.choices.panels == dealt.panels and result.question.answer == answer
+  claim result.question.rules == plan
+  claim not taken.has(result.question.visible)
 
+  var is_mended = false
   for _ in 0..max_drafts {
     visible = invent_square(edit rng, plan, dealt, dealt.panels[answer])
     if is_in_lockstep(plan, visible) or taken.has(visible) { continue }
-    return Draft { visible, choices: dealt, rules: plan, answer }.check() catch flaw {
+    question = Draft { visible, choices: dealt, rules: plan, answer }.check() catch flaw {
       match flaw {
-        :ambiguous(_) | :gameable | :arguable => continue
+        :ambiguous(_) | :gameable => {}
+        :arguable => is_mended = true
         :not_one_right => panic("the square was made to lead to the answer")
       }
+
+      continue
     }
+
+    return Made { question, is_mended }
   }
 
   panic("every square that leads to this answer is discarded")
@@ -92,17 +102,17 @@ fn lead_to(
 
 // The choices come first, then the answer is drawn from them by lot, and only then is a square made
 // to lead to it. So nothing about the choices says which is right.
-pub fn make(edit rng: Rng, plan: Plan, taken: [Visible] = []) -> Question {
+pub fn make(edit rng: Rng, plan: Plan, taken: [Visible] = []) -> Made {
   claim terminates
-  claim result.rules == plan
-  claim not taken.has(result.visible)
+  claim result.question.rules == plan
+  claim not taken.has(result.question.visible)
 
   // There's one deal and one search, whose question is returned whatever it looks like.
   claim deal_choices.calls.size == 1 and lead_to.calls.size == 1
   claim last deal_choices returned offered
     and last lead_to(_, _, _, drawn, _) returned _
-    and result.choices.panels == offered.panels
-    and result.answer == drawn
+    and result.question.choices.panels == offered.panels
+    and result.question.answer == drawn
 
   dealt = deal_choices(edit rng, plan)
   answer = rng.below(8)
