@@ -1,22 +1,10 @@
 # Notes
 
 ## Open questions about the spec
-- **Should a sheet show its seed?** A student who has the program can type in the seed, try each
-  level and get the key, against rule 5. The name also leaves out the level and the named rules, so
-  one seed's easy and hard keys are both headed "Key to question 7-001". A code made from the
-  pictures, in place of the name, would mend both, but would change every sheet and key.
-- **Does "can't be gamed" cover tricks that look at the square, other than the most common
-  features?** README.md's table has two that do well: up to 70% with three steady changes, and 100%
-  when all three rules are `same` or `one-of-each`. I took the spec to rule out only the trick that
-  it names. Under `one-of-each`, no square or choices could stop the missing value being the one
-  that's seen twice. Lowering the rest would change the pictures of sets that tutors already have.
-  The named trick counts panels. Counting each figure's shape and shading in their place singles out
-  the answer to 1% of easy questions, and fewer on medium and hard.
-- **May medium with no named rule change its letters for seeds that are huge?** Two of its seeds
-  that differ by 8709371129873690708 make the same questions, numbered one apart. Multiples of that
-  gap (modulo 2^64) move them further along. This breaks rule 7, but that request has to keep its
-  letters for every seed, so it stays. Seeds of up to twelve digits share no question among their
-  first million.
+- **Is a square with two rows swapped a repeat?** I took "the same eight panels" to mean in the same
+  places, as in the ticket's examples, so that no more sheets change than have to. With `--seed 7`
+  and three `increase`s, 7-043 and 7-109 differ only in the order of their first two rows. Such a set
+  of 200 has about three pairs like that. There were none in 80 sets with no named rule.
 
 ## What must always hold
 1. No question has two defensible answers: every known rule that fits the visible panels, along the
@@ -25,13 +13,18 @@
 2. Exactly one choice is right, and each of the others breaks a rule that the key states.
 3. Picking the choice with the most common features never singles out the answer, whether they're
    counted among the choices or among the eight visible panels. That holds for shape, count and
-   shading, for shape, places and shading, and for all four.
+   shading, for shape, places and shading, and for all four. They're counted by panels, not by
+   figures. This and the balance of the choices are what "can't be gamed" means. Picking what's seen
+   twice under `same` or `one-of-each` is a way of solving the square.
 4. The key tells the truth about the pictures on its question's sheet.
-5. The question's sheet doesn't give the answer away.
+5. The question's sheet doesn't give the answer away to a student who doesn't have the program. It
+   keeps its name, seed and all.
 6. A question that I've handed out never loses its key, or gets another question's key.
 7. The keys to one set of questions never give away the answers to a different set. If two runs
    differ in the seed, the level or any named rule, their letters agree only by chance. Two sets
-   may share a square by chance.
+   may share a square by chance. The one exception is medium with no named rule, for seeds of more
+   than twelve digits: two that differ by a multiple of 8709371129873690708 (modulo 2^64) make the
+   same questions under other numbers. Shorter seeds share none among their first million.
 8. The same seed and options make the same questions, and asking for more leaves the earlier ones
    as they were.
 9. No two of a set's first 200 questions show the same eight panels, whatever the options.

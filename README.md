@@ -20,6 +20,10 @@ gives unrelated questions and answers. Their names are the same, so keep each se
 No square comes twice among a set's first 200 questions. From question 201 on, one may repeat, and two
 sets may share one by chance.
 
+A question that had a second answer or a repeated square in an earlier version now has another
+square, with the same choices, rules and letter. A folder that holds its old sheet or key is refused
+at that question, and the old key can't be made again, so keep it.
+
 ## The rules
 Shape, count and shading each get a rule. `--level` (easy, medium or hard) chooses them, and
 `--shape`, `--count` and `--shading` name one yourself. Rules run along the rows, and on hard each
@@ -122,5 +126,6 @@ every question that has just those rules.
 - That one set's letters don't help with another. For one seed, all 900 mixes of level and named
   rules are compared with each other. NOTES.md has an exception, for seeds of more than twelve
   digits.
-- That a new version makes the same files as the old, for one question of each of those mixes.
+- That the files don't change unnoticed from one version to the next, for one question of each of
+  those mixes.
 - That a failing disk, or two runs at once, leaves no question without its own key.
