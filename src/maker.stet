@@ -79,6 +79,7 @@ fn lead_to(
   claim result.question.choices.panels == dealt.panels and result.question.answer == answer
   claim result.question.rules == plan
   claim not taken.has(result.question.visible)
+  claim result.is_mended == Draft.check failed :arguable
 
   var is_mended = false
   for _ in 0..max_drafts {

@@ -203,6 +203,13 @@ pub fn Draft.check(self) -> Question {
     succeeds
   }
 
+  // The readings come last, so that `arguable` means a draft that earlier versions kept.
+  claim if fails :arguable {
+    is_unambiguous(@visible, @choices.panels[@answer])
+      and has_match(@visible, @choices.panels, @choices.panels[@answer])
+      and not is_beyond_argument(@visible, @choices.panels, @choices.panels[@answer])
+  }
+
   panels = @choices.panels
   answer = panels[@answer]
   if rival_rule(@visible, answer) is some(rule) { fail Flaw.ambiguous(rule) }

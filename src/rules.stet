@@ -92,7 +92,7 @@ spec fn all_follow(pattern: Pattern, lines: Lines, missing: Int) -> Bool {
 
 // Whether the whole square obeys a rule, if the missing panel has this value of its feature.
 pub spec fn obeys(rule: Rule, visible: Visible, missing: Int) -> Bool {
-  all_follow(rule.pattern, rule.lines(visible), missing)
+  all_follow(rule.pattern, rule.direction.lines(visible, rule.feature), missing)
 }
 
 // Returns what a line that starts a, b has to end with, or none if no line can start that way.
