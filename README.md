@@ -127,5 +127,5 @@ every question that has just those rules.
   rules are compared with each other. NOTES.md has an exception, for seeds of more than twelve
   digits.
 - That the files don't change unnoticed from one version to the next, for one question of each of
-  those mixes.
+  those mixes, and for a set of 260 in which some squares are replaced.
 - That a failing disk, or two runs at once, leaves no question without its own key.

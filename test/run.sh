@@ -30,3 +30,7 @@ for level in easy medium hard; do
   done
 done > every-request
 [ "$(cksum < every-request)" = "539871750 25131250" ]
+
+# And so does a set in which some questions get another square, and which runs past question 200.
+"$PROGRAM" full -n 260 --seed 49 --shape increase --count increase --shading increase > /dev/null
+[ "$(cat full/*-question.svg full/*-key.svg | cksum)" = "1666910750 8270009" ]
