@@ -3,8 +3,8 @@
 ## Open questions about the spec
 - **Is a square with two rows swapped a repeat?** I took "the same eight panels" to mean in the same
   places, as in the ticket's examples, so that no more sheets change than have to. With `--seed 7`
-  and three `increase`s, 7-043 and 7-109 differ only in the order of their first two rows. Such a set
-  of 200 has about three pairs like that. There were none in 80 sets with no named rule.
+  and three `increase`s, 7-043 and 7-109 differ only in the order of their first two rows. Such a
+  set of 200 has about three pairs like that. There were none in 80 sets with no named rule.
 
 ## What must always hold
 1. No question has two defensible answers: every known rule that fits the visible panels, along the

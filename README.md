@@ -17,8 +17,8 @@ it does if it can't save. A wrong command line exits with 2.
 One seed can serve for several sets, each in its own folder: another level or another named rule
 gives unrelated questions and answers. Their names are the same, so keep each set with its own keys.
 
-No square comes twice among a set's first 200 questions. From question 201 on, one may repeat, and two
-sets may share one by chance.
+No square comes twice among a set's first 200 questions. From question 201 on, one may repeat, and
+two sets may share one by chance.
 
 A question that had a second answer or a repeated square in an earlier version now has another
 square, with the same choices, rules and letter. A folder that holds its old sheet or key is refused
@@ -86,8 +86,9 @@ every question that has just those rules.
 - No two of a set's first 200 sheets are drawn from the same eight panels in the same order.
 - A question keeps the first square that its search finds, unless that would be a repeat among the
   first 200, or the search has passed over one with a second answer. Whichever square it gets, its
-  choices, rules and letter are the same, and it takes no later question's first square among the
-  200. That the first square is the one that earlier versions made is only tested.
+  choices, rules and letter are the same. Among the first 200, its new square is never one that a
+  later question would have kept. That the first square is the one that earlier versions made is
+  only tested.
 - A question depends on nothing but its seed, its number, the level and the named rules.
 - Unless saving fails, as many questions as you asked for are saved, numbered from 1, and each one's
   answer is printed. The exit codes are only tested.
