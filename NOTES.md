@@ -1,12 +1,11 @@
 # Notes
 
 ## Open questions about the spec
-- **Is a square with two rows swapped a repeat?** I took "the same eight panels" to mean in the same
-  places, as in the ticket's examples, so that no more sheets change than have to. With `--seed 7`
-  and three `increase`s, 7-043 and 7-109 differ only in the order of their first two rows. Such a
-  set of 200 has about three pairs like that. There were none in 80 sets with no named rule.
+None.
 
 ## What must always hold
+A paper is a set of its own, so all of these hold for it too.
+
 1. No question has two defensible answers: every known rule that fits the visible panels, along the
    rows or down the columns, predicts the same missing panel. Nor does any of README.md's three
    other readings of the counts fit them and give a count that a choice has but the answer doesn't.
@@ -18,16 +17,22 @@
    twice under `same` or `one-of-each` is a way of solving the square.
 4. The key tells the truth about the pictures on its question's sheet.
 5. The question's sheet doesn't give the answer away to a student who doesn't have the program. It
-   keeps its name, seed and all.
+   keeps its name, seed and all. Nothing in a student's paper, printed or hidden, tells an answer or
+   a question's rules.
 6. A question that I've handed out never loses its key, or gets another question's key.
 7. The keys to one set of questions never give away the answers to a different set. If two runs
-   differ in the seed, the level or any named rule, their letters agree only by chance. Two sets
-   may share a square by chance. The one exception is medium with no named rule, for seeds of more
-   than twelve digits: two that differ by a multiple of 8709371129873690708 (modulo 2^64) make the
-   same questions under other numbers. Shorter seeds share none among their first million.
-8. The same seed and options make the same questions, and asking for more leaves the earlier ones
-   as they were.
-9. No two of a set's first 200 questions show the same eight panels, whatever the options.
+   differ in the seed, the level or any named rule, their letters agree only by chance. So do a
+   paper's with any loose set's, and with those of a paper that has three other numbers. Two sets
+   may share a square by chance. The one exception is loose medium sets with no named rule, for
+   seeds of more than twelve digits: two that differ by a multiple of 8709371129873690708 (modulo
+   2^64) make the same questions under other numbers. Shorter seeds share none among their first
+   million.
+8. The same seed and options make the same questions, and the same paper, byte for byte. Asking for
+   more with `-n` leaves the earlier ones as they were, but a longer paper is a different paper.
+9. No two of a set's first 200 questions show the same eight panels in the same places, whatever the
+   options, and even across a paper's levels. A square with two rows swapped isn't a repeat.
+10. A number means the same question in the student's paper, the marking list and the key, and the
+    listed letter is that question's one right choice.
 
 ## Other rules
 - A panel has 1 to 9 figures of one shape and one shading. Under a rule about their number, they
@@ -51,3 +56,6 @@
 - When shape and shading are both one of each, a shape doesn't always have the same shading.
 - Medium with no named rule, whether or not `--level medium` is written, keeps the letters that it
   has always had for every seed. It keeps its pictures too, unless one would break rule 1, 3 or 9.
+- `--paper`'s numbers are plain digits, with no sign or space. `05,10,5` is the paper `5,10,5`.
+- The student's paper doesn't label a question with its level, since that would narrow its rules.
+- A paper's key frames the answer in black, where a loose key frames it in green.
