@@ -33,7 +33,7 @@ fn basic_patterns(level: Level) -> List<BasicPattern> {
   }
 }
 
-fn count_patterns(level: Level) -> List<Pattern> {
+pub fn count_patterns(level: Level) -> List<Pattern> {
   match level {
     :easy => [:one_of_each, :increase, :decrease]
     :medium => [:increase, :decrease, :sum, :overlay]
@@ -49,7 +49,7 @@ fn direction(edit rng: Rng, level: Level) -> Direction {
 }
 
 // Whether a plan has a known rule for each feature, with each pattern that the tutor named.
-spec fn Request.is_met_by(self, plan: Plan) -> Bool {
+pub spec fn Request.is_met_by(self, plan: Plan) -> Bool {
   [shape, figures, shading] = plan
   shape.feature == :shape
     and figures.feature is :count | :places
@@ -60,7 +60,7 @@ spec fn Request.is_met_by(self, plan: Plan) -> Bool {
     and (@shading is none or @shading?.pattern == shading.pattern)
 }
 
-fn Request.plan(self, edit rng: Rng) -> Plan {
+pub fn Request.plan(self, edit rng: Rng) -> Plan {
   claim @is_met_by(result)
 
   shape = @shape else pick(edit rng, basic_patterns(@level))

@@ -1,0 +1,63 @@
+// Makes the questions of a practice paper, which is one set that runs through the levels.
+import random { Rng }
+import xxh
+import ./levels { BasicPattern, Level, Request, count_patterns }
+import ./maker
+import ./mixes { Mix }
+import ./questions { Question }
+import ./rules { Pattern, Visible }
+
+// What the tutor asks for. A pattern that's given goes to every question.
+pub data Paper {
+  seed: Int,
+  mix: Mix,
+  shape: BasicPattern? = none,
+  count: Pattern? = none,
+  shading: BasicPattern? = none,
+}
+
+pub fn Paper.name(self) -> Text { "{@seed}-paper-{@mix.easy}-{@mix.medium}-{@mix.hard}" }
+
+// Each question and each round has its own stream. It depends on all that was asked for, or one
+// paper's key would give away the answers to another.
+fn Paper.stream(self, purpose: Str) -> Rng {
+  // Any change to this text gives every paper new questions.
+  named = "{@shape?.name else "-"} {@count?.name else "-"} {@shading?.name else "-"}"
+  random.new(xxh.xxh64("{@name()} {named} {purpose}"))
+}
+
+// Returns a level's count patterns in the order of one of its rounds, counting from 0.
+fn Paper.round(self, level: Level, nth: Int) -> List<Pattern> {
+  var rng = @stream("{level.name} round {nth}"), patterns = count_patterns(level)
+  rng.shuffle(edit patterns)
+  patterns
+}
+
+// Returns the count pattern that a level deals to one of its own questions, counting from 0.
+fn Paper.dealt(self, level: Level, nth: Int) -> Pattern {
+  round_size = count_patterns(level).size
+  @round(level, nth / round_size)[nth % round_size]
+}
+
+// Returns what's asked of the question with this number, counting from 1.
+fn Paper.request(self, number: Int) -> Request {
+  level = @mix.level_of(number)
+  count = @count else @dealt(level, number - 1 - @mix.before(level))
+  Request { level, shape: @shape, count, shading: @shading }
+}
+
+fn Paper.question(self, number: Int, earlier: [Visible]) -> Question {
+  var rng = @stream("question {number}")
+  plan = @request(number).plan(edit rng)
+  maker.make(edit rng, plan, earlier).question
+}
+
+// Returns the questions in the order of their numbers.
+pub fn Paper.questions(self) -> List<Question> uses nothing {
+  var made = List<Question>()
+  for i in 0..@mix.total() {
+    made.push(@question(i + 1, made.map(question => question.visible)))
+  }
+
+  made
+}
