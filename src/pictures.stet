@@ -9,10 +9,10 @@ const place_size = 49
 
 // The page has the proportions of A4.
 pub const page_width = 840
-const page_height = 1188
+pub const page_height = 1188
 
 // Each shading has clearly more ink than the one before it.
-const textures: Html = """
+pub const textures: Html = """
   <defs>
   <pattern id="dotted" width="6" height="6" x="3" y="3" patternUnits="userSpaceOnUse" patternTransform="rotate(45)"><circle cx="3" cy="3" r="1"/></pattern>
   <pattern id="striped" width="5" height="5" patternUnits="userSpaceOnUse" patternTransform="rotate(45)"><rect width="1.6" height="5"/></pattern>
@@ -113,8 +113,17 @@ pub fn heading(x: Int, y: Int, size: Int, words: Str) -> Html {
   "<text x=\"{x}\" y=\"{y}\" font-size=\"{size}\" font-weight=\"bold\">{words}</text>"
 }
 
-pub fn rule_across(y: Int) -> Html {
-  "<line x1=\"60\" x2=\"{page_width - 60}\" y1=\"{y}\" y2=\"{y}\" stroke=\"black\" stroke-width=\"0.6\"/>"
+// These two put the text's middle, or its end, at x.
+pub fn centered_text(x: Int, y: Int, size: Int, words: Str) -> Html {
+  "<text x=\"{x}\" y=\"{y}\" font-size=\"{size}\" text-anchor=\"middle\">{words}</text>"
+}
+
+pub fn right_aligned_text(x: Int, y: Int, size: Int, words: Str) -> Html {
+  "<text x=\"{x}\" y=\"{y}\" font-size=\"{size}\" text-anchor=\"end\">{words}</text>"
+}
+
+pub fn rule_across(y: Int, left: Int = 60) -> Html {
+  "<line x1=\"{left}\" x2=\"{page_width - 60}\" y1=\"{y}\" y2=\"{y}\" stroke=\"black\" stroke-width=\"0.6\"/>"
 }
 
 // Returns a whole SVG file.
