@@ -4,7 +4,7 @@ import markup
 import unicode/wrapping
 import ./choices { ChoiceIndex, letter }
 import ./panels { Panel }
-import ./pictures { at, heading, text }
+import ./pictures { Ink, at, heading, text }
 import ./questions { Question }
 import ./rules { Rule, Visible }
 import ./sentences
@@ -21,8 +21,8 @@ fn wrapped(words: Str, characters: Int) -> List<Text> {
   wrapping.at_spaces(words, F64(characters), part => F64(part.size))
 }
 
-fn finished_square(question: Question) -> Html {
-  answer: Html = "{pictures.panel(question.missing_panel())}{pictures.highlight()}"
+fn finished_square(question: Question, frame: Ink) -> Html {
+  answer: Html = "{pictures.panel(question.missing_panel())}{pictures.highlight(frame)}"
   pictures.scaled(0.7, pictures.square(question.visible.map(pictures.panel) + [answer]))
 }
 
@@ -68,19 +68,18 @@ fn verdict_lines(summary: Str, faults: [Text]) -> Html {
   Html.join(lines)
 }
 
-fn choice_row(question: Question, choice: ChoiceIndex) -> Html {
+fn choice_row(question: Question, choice: ChoiceIndex, frame: Ink) -> Html {
   var picture = pictures.panel(question.choices.panels[choice])
-  if choice == question.answer { picture.add(pictures.highlight()) }
+  if choice == question.answer { picture.add(pictures.highlight(frame)) }
 
   (summary, faults) = verdict(question, choice)
   "<g class=\"choice\">{pictures.scaled(0.7, picture)}{verdict_lines(summary, faults)}</g>"
 }
 
-pub fn draw(name: Str, question: Question) -> Text {
+// Returns all of a key but the two lines at its top. `frame` is for the frames around the answer.
+pub fn body(question: Question, frame: Ink) -> List<Html> {
   var parts: List<Html> = [
-    heading(60, 76, 28, "The answer is {letter(question.answer)}"),
-    text(60, 106, 16, "Key to question {name}"),
-    at(60, 140, finished_square(question)),
+    at(60, 140, finished_square(question, frame)),
     at(
       rules_left,
       rules_top,
@@ -91,8 +90,16 @@ pub fn draw(name: Str, question: Question) -> Text {
   for choice in 0..8 {
     left = 60 + choice % 2 * choice_width
     top = 576 + choice / 2 * choice_height
-    parts.push(at(left, top, choice_row(question, choice)))
+    parts.push(at(left, top, choice_row(question, choice, frame)))
   }
 
-  pictures.page("Key to question {name}", parts)
+  parts
+}
+
+pub fn draw(name: Str, question: Question) -> Text {
+  top: List<Html> = [
+    heading(60, 76, 28, "The answer is {letter(question.answer)}"),
+    text(60, 106, 16, "Key to question {name}"),
+  ]
+  pictures.page("Key to question {name}", top + body(question, :green))
 }

@@ -7,7 +7,11 @@ import ./questions { Question }
 import ./rules { Direction, Pattern, Rule, Visible, applies }
 import ./tracks { pick }
 
-pub type Level = easy | medium | hard
+pub table Level | title: Str {
+  easy          | "Easy"
+  medium        | "Medium"
+  hard          | "Hard"
+}
 
 // The patterns that a question may give to its shape or its shading.
 pub table BasicPattern | pattern: Pattern {

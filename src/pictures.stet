@@ -78,10 +78,15 @@ pub fn gap() -> Html {
     """
 }
 
+pub table Ink | color: Literal {
+  green       | "#0a7d38"
+  black       | "black"
+}
+
 // A heavy frame, to draw over a panel.
-pub fn highlight() -> Html {
+pub fn highlight(ink: Ink) -> Html {
   """
-    <rect width="{panel_size}" height="{panel_size}" rx="6" fill="none" stroke="#0a7d38" stroke-width="8"/>
+    <rect width="{panel_size}" height="{panel_size}" rx="6" fill="none" stroke="{ink.color}" stroke-width="8"/>
     """
 }
 
