@@ -1,30 +1,40 @@
 // pattern-square FOLDER [OPTIONS]
 //
-// Saves questions and their keys, and prints each one's answer.
+// Saves questions and their keys, and prints each one's answer. With --paper, saves a whole paper
+// and its key instead.
 import cli
 import io
 import system
+import ./booklet
 import ./choices { letter }
 import ./key
 import ./levels { BasicPattern, Level, Request, without_repeats }
+import ./mixes { Mix }
+import ./paper_key
+import ./papers { Paper }
 import ./rules { Pattern, Visible }
-import ./saving { Taken }
+import ./saving { Kind, Taken }
 import ./sheet
+import ./student_paper { Puzzle }
 
 // Makes three-by-three picture reasoning questions, and saves each one and its key as SVG.
 data Options {
-  folder: cli.File,         // where to save them
-  questions: Positive = 1,  // how many to make
-  seed: Seed?,              // the same seed and options make the same questions (random by default)
-  level: Level = :medium,   // how hard the rules are
-  shape: BasicPattern?,     // the shape's rule, in place of the level's
-  count: Pattern?,          // the rule for the count or the places, in place of the level's
-  shading: BasicPattern?,   // the shading's rule, in place of the level's
+  folder: cli.File,        // where to save them
+  questions: Positive?,    // how many to make (1 by default)
+  paper: Mix?,             // make one paper in HTML instead, with this many questions at each level
+  seed: Seed?,             // the same seed and options make the same questions (random by default)
+  level: Level?,           // how hard the rules are (medium by default)
+  shape: BasicPattern?,    // the shape's rule, in place of the level's
+  count: Pattern?,         // the rule for the count or the places, in place of the level's
+  shading: BasicPattern?,  // the shading's rule, in place of the level's
 }
+  where paper is none or questions is none, "--paper can't go with -n, since it says how many",
+    paper is none or level is none, "--paper can't go with --level, since it gives the levels"
 
 Options is cli.Cli {
   folder as "FOLDER",
   questions as "-n --questions",
+  paper as "--paper EASY,MEDIUM,HARD",
   level as "--level",
   shape as "--shape",
   count as "--count",
@@ -34,22 +44,25 @@ Options is cli.Cli {
 type Positive = Int where it >= 1, "must be at least 1"
 type Seed = Int where it >= 0, "can't be negative"
 
-fn run(options: Options) {
+fn Options.choose_seed(self) -> Int { @seed else Random.below(1_000_000_000) }
+
+fn save_loose(options: Options) {
   // A sheet and its key are drawn from one question, and the sheet from just what a student may
   // see.
-  claim before saving.save_pair(_, name, page, key_page) {
+  claim before saving.save_pair(_, name, kind, page, key_page) {
     last Request.question returned question
+      and kind == :loose
       and page == sheet.draw(name, question.visible, question.choices)
       and key_page == key.draw(name, question)
   }
 
   // A question depends on just its name and the rules that were asked for, and not on how many.
-  claim before saving.save_pair(_, name, _, _) {
+  claim before saving.save_pair(_, name, _, _, _) {
     last Request.question(asked, from_seed, nth, _) returned _
       and name == "{from_seed}-{nth.zero_pad(3)}"
       and (options.seed is none or options.seed == from_seed)
       and (asked.level, asked.shape, asked.count, asked.shading)
-        == (options.level, options.shape, options.count, options.shading)
+        == (options.level else :medium, options.shape, options.count, options.shading)
   }
 
   // It's also given the squares of the questions before it, which depend on no more than that.
@@ -70,7 +83,7 @@ fn run(options: Options) {
 
   // A printed line has the name that was just saved, and that question's answer.
   claim before Console.print(line) {
-    last saving.save_pair(_, name, _, _) returned _
+    last saving.save_pair(_, name, _, _, _) returned _
       and last Request.question returned question
       and line == "{name} {letter(question.answer)}"
   }
@@ -78,14 +91,14 @@ fn run(options: Options) {
   // The questions are numbered from 1, and it only succeeds if all of them were saved and printed.
   claim before Request.question(_, _, nth, _) { nth == saving.save_pair.calls.size + 1 }
   claim if succeeds {
-    saving.save_pair.calls.size == options.questions
-      and Console.print.calls.size == options.questions
+    saving.save_pair.calls.size == (options.questions else 1)
+      and Console.print.calls.size == (options.questions else 1)
   }
 
   folder = options.folder.path()
-  seed = options.seed else Random.below(1_000_000_000)
+  seed = options.choose_seed()
   request = Request {
-    level: options.level,
+    level: options.level else :medium,
     shape: options.shape,
     count: options.count,
     shading: options.shading,
@@ -93,7 +106,7 @@ fn run(options: Options) {
 
   io.make_folders(folder)
   var squares = List<Visible>()
-  for number in 1..=options.questions {
+  for number in 1..=(options.questions else 1) {
     invariant number > without_repeats + 1
       or every sheet.draw(_, shown, _) returned _ { squares.has(shown) }
 
@@ -102,9 +115,46 @@ fn run(options: Options) {
 
     name = "{seed}-{number.zero_pad(3)}"
     page = sheet.draw(name, question.visible, question.choices)
-    saving.save_pair(folder, name, page, key.draw(name, question))
+    saving.save_pair(folder, name, :loose, page, key.draw(name, question))
     Console.print("{name} {letter(question.answer)}")
   }
+}
+
+fn save_paper(options: Options, mix: Mix) {
+  paper = Paper {
+    seed: options.choose_seed(),
+    mix,
+    shape: options.shape,
+    count: options.count,
+    shading: options.shading,
+  }
+
+  name = paper.name()
+  set = paper.questions()
+  pages = student_paper.pages(set.map(question => Puzzle {
+    visible: question.visible,
+    choices: question.choices,
+  }))
+
+  key_pages = paper_key.pages(mix, set)
+
+  folder = options.folder.path()
+  io.make_folders(folder)
+  saving.save_pair(
+    folder,
+    name,
+    :paper,
+    booklet.bind(name, "questions", pages),
+    booklet.bind(name, "key", key_pages),
+  )
+
+  how_many = set.size.with_noun("question", "questions")
+  Console.print("{name}-{Kind.paper.sheet}: {how_many} on {pages.size} pages")
+  Console.print("{name}-{Kind.paper.key}: {key_pages.size} pages")
+}
+
+fn run(options: Options) {
+  if options.paper is some(mix) { save_paper(options, mix) } else { save_loose(options) }
 }
 
 fn main() -> u8 {
@@ -113,7 +163,7 @@ fn main() -> u8 {
 
   // Nor is one saved but as half of a pair.
   claim never uses io.save_new except [saving.save_pair]
-  claim never uses saving.save_pair except [run]
+  claim never uses saving.save_pair except [save_loose, save_paper]
 
   options = cli.read<Options>("pattern-square") catch e { return cli.report(e) }
   run(options) catch e {
