@@ -46,7 +46,7 @@ pub fn bind(name: Str, title: Str, pages: [Html]) -> Text {
     {style}
     </head>
     <body>
-    <svg class="textures" width="0" height="0">{pictures.textures}</svg>
+    <svg class="textures" width="0" height="0">{pictures.paper_textures()}</svg>
     {numbered}</body>
     </html>
 

@@ -4,7 +4,7 @@ import markup
 import unicode/wrapping
 import ./choices { ChoiceIndex, letter }
 import ./panels { Panel }
-import ./pictures { Ink, at, heading, text }
+import ./pictures { Style, at, heading, text }
 import ./questions { Question }
 import ./rules { Rule, Visible }
 import ./sentences
@@ -21,9 +21,10 @@ fn wrapped(words: Str, characters: Int) -> List<Text> {
   wrapping.at_spaces(words, F64(characters), part => F64(part.size))
 }
 
-fn finished_square(question: Question, frame: Ink) -> Html {
-  answer: Html = "{pictures.panel(question.missing_panel())}{pictures.highlight(frame)}"
-  pictures.scaled(0.7, pictures.square(question.visible.map(pictures.panel) + [answer]))
+fn finished_square(question: Question, style: Style) -> Html {
+  answer: Html = "{pictures.panel(question.missing_panel(), style)}{pictures.highlight(style)}"
+  shown = question.visible.map(panel => pictures.panel(panel, style))
+  pictures.scaled(0.7, pictures.square(shown + [answer]))
 }
 
 fn rules_column(stated: [Rule], visible: Visible, answer: Panel) -> Html {
@@ -68,18 +69,18 @@ fn verdict_lines(summary: Str, faults: [Text]) -> Html {
   Html.join(lines)
 }
 
-fn choice_row(question: Question, choice: ChoiceIndex, frame: Ink) -> Html {
-  var picture = pictures.panel(question.choices.panels[choice])
-  if choice == question.answer { picture.add(pictures.highlight(frame)) }
+fn choice_row(question: Question, choice: ChoiceIndex, style: Style) -> Html {
+  var picture = pictures.panel(question.choices.panels[choice], style)
+  if choice == question.answer { picture.add(pictures.highlight(style)) }
 
   (summary, faults) = verdict(question, choice)
   "<g class=\"choice\">{pictures.scaled(0.7, picture)}{verdict_lines(summary, faults)}</g>"
 }
 
-// Returns all of a key but the two lines at its top. `frame` is for the frames around the answer.
-pub fn body(question: Question, frame: Ink) -> List<Html> {
+// Returns all of a key but the two lines at its top.
+pub fn body(question: Question, style: Style) -> List<Html> {
   var parts: List<Html> = [
-    at(60, 140, finished_square(question, frame)),
+    at(60, 140, finished_square(question, style)),
     at(
       rules_left,
       rules_top,
@@ -90,7 +91,7 @@ pub fn body(question: Question, frame: Ink) -> List<Html> {
   for choice in 0..8 {
     left = 60 + choice % 2 * choice_width
     top = 576 + choice / 2 * choice_height
-    parts.push(at(left, top, choice_row(question, choice, frame)))
+    parts.push(at(left, top, choice_row(question, choice, style)))
   }
 
   parts
@@ -101,5 +102,5 @@ pub fn draw(name: Str, question: Question) -> Text {
     heading(60, 76, 28, "The answer is {letter(question.answer)}"),
     text(60, 106, 16, "Key to question {name}"),
   ]
-  pictures.page("Key to question {name}", top + body(question, :green))
+  pictures.page("Key to question {name}", top + body(question, :loose))
 }

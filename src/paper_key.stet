@@ -81,7 +81,7 @@ fn key_page(number: Int, question: Question) -> Html {
     heading(60, 76, 28, "Key to question {number}"),
     heading(60, 110, 20, "The answer is {letter(question.answer)}"),
   ]
-  Html.join(top + key.body(question, :black))
+  Html.join(top + key.body(question, :paper))
 }
 
 pub fn pages(mix: Mix, set: [Question]) -> List<Html> {

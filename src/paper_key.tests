@@ -34,9 +34,8 @@ test "each question's page says all that a loose key does, in black and white" (
     page = all[i + 1].xml()
     expect words_on(all[i + 1])[..2]
       == ["Key to question {i + 1}", "The answer is {letter(question.answer)}"]
-
-    loose = key.draw("7-001", question).replace("\n", "").replace("#0a7d38", "black")
-    (_, some(rest)) = loose.cut_text("Key to question 7-001</text>") else panic("it has a name")
-    expect page.ends_with(rest.trim_suffix("</svg>"))
+    expect words_on(all[i + 1])[2..] == words_on(Html.join(key.body(question, :loose)))
+    expect page.count("class=\"panel\"") == 9 + 8
+    expect page.count("stroke=\"black\" stroke-width=\"8\"") == 2
   }
 }

@@ -11,8 +11,15 @@ const place_size = 49
 pub const page_width = 840
 pub const page_height = 1188
 
+// A loose sheet fills its figures with SVG patterns. Chromium prints each such figure as a coarse
+// bitmap of the whole page, which takes seconds a page. So a paper draws its textures as strokes.
+pub table Style | frame_color: Literal {
+  loose         | "#0a7d38"
+  paper         | "black"
+}
+
 // Each shading has clearly more ink than the one before it.
-pub const textures: Html = """
+const textures: Html = """
   <defs>
   <pattern id="dotted" width="6" height="6" x="3" y="3" patternUnits="userSpaceOnUse" patternTransform="rotate(45)"><circle cx="3" cy="3" r="1"/></pattern>
   <pattern id="striped" width="5" height="5" patternUnits="userSpaceOnUse" patternTransform="rotate(45)"><rect width="1.6" height="5"/></pattern>
@@ -56,9 +63,69 @@ fn shaded(shading: Shading, figures: [Html]) -> Html {
   }
 }
 
+// No figure reaches further than this from its center, across or down.
+const figure_reach = 24
+
+fn dots() -> Text {
+  var path = ""
+  for y in -figure_reach..=figure_reach by 4 {
+    for x in -figure_reach..=figure_reach by 4 {
+      if (x + y) % 8 == 0 { path.add("M{x} {y}h.1") }
+    }
+  }
+
+  path
+}
+
+// The stripes rise to the right if `lean` is 1, and to the left if it's -1.
+fn stripes(lean: Int) -> Text {
+  var path = ""
+  for x_plus_y in -42..=42 by 7 {
+    high = min(figure_reach, x_plus_y + figure_reach)
+    low = x_plus_y - high
+    path.add("M{lean * low} {high}L{lean * high} {low}")
+  }
+
+  path
+}
+
+// What a paper's figures refer to: each texture, and each shape to cut it to.
+pub fn paper_textures() -> Html {
+  var cutters = List<Html>()
+  for shape in Shape.all {
+    cutters.push("<clipPath id=\"shape-{shape.corners}\">{outline(shape)}</clipPath>\n")
+  }
+
+  """
+    <defs>
+    <path id="dotted" d="{dots()}" stroke-width="2" stroke-linecap="round"/>
+    <path id="striped" d="{stripes(1)}" stroke-width="1.6"/>
+    <path id="cross-hatched" d="{stripes(1)}{stripes(-1)}" stroke-width="1.7"/>
+    {cutters}</defs>
+    """
+}
+
+fn paper_figure(shape: Shape, shading: Shading) -> Html {
+  texture: Html = match shading {
+    :white | :black => return outline(shape)
+    :dotted => "<use href=\"#dotted\"/>"
+    :striped => "<use href=\"#striped\"/>"
+    :cross_hatched => "<use href=\"#cross-hatched\"/>"
+  }
+
+  "{outline(shape)}<g clip-path=\"url(#shape-{shape.corners})\">{texture}</g>"
+}
+
 // Draws a panel with its top left corner at the origin, as the functions below do too.
-pub fn panel(shown: Panel) -> Html {
-  figure = outline(shown.shape)
+pub fn panel(shown: Panel, style: Style) -> Html {
+  (figure, fill) = match style {
+    :loose => (outline(shown.shape), shown.shading)
+    :paper => (
+      paper_figure(shown.shape, shown.shading),
+      if shown.shading == :black { Shading.black } else { :white },
+    )
+  }
+
   var figures = List<Html>()
   for place in 0..9 {
     if not has_place(shown.places, place) { continue }
@@ -68,7 +135,7 @@ pub fn panel(shown: Panel) -> Html {
   }
 
   """
-    <g class="panel" stroke="black" stroke-width="1.6" stroke-linejoin="round"><rect width="{panel_size}" height="{panel_size}" rx="6" fill="white"/>{shaded(shown.shading, figures)}</g>
+    <g class="panel" stroke="black" stroke-width="1.6" stroke-linejoin="round"><rect width="{panel_size}" height="{panel_size}" rx="6" fill="white"/>{shaded(fill, figures)}</g>
     """
 }
 
@@ -78,15 +145,10 @@ pub fn gap() -> Html {
     """
 }
 
-pub table Ink | color: Literal {
-  green       | "#0a7d38"
-  black       | "black"
-}
-
 // A heavy frame, to draw over a panel.
-pub fn highlight(ink: Ink) -> Html {
+pub fn highlight(style: Style) -> Html {
   """
-    <rect width="{panel_size}" height="{panel_size}" rx="6" fill="none" stroke="{ink.color}" stroke-width="8"/>
+    <rect width="{panel_size}" height="{panel_size}" rx="6" fill="none" stroke="{style.frame_color}" stroke-width="8"/>
     """
 }
 

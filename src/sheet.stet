@@ -12,7 +12,7 @@ pub fn draw(name: Str, visible: Visible, offered: Choices) -> Text {
     at(
       (page_width - square_size) / 2,
       140,
-      pictures.square(visible.map(pictures.panel) + [pictures.gap()]),
+      pictures.square(visible.map(panel => pictures.panel(panel, :loose)) + [pictures.gap()]),
     ),
     pictures.rule_across(680),
   ]
@@ -22,7 +22,7 @@ pub fn draw(name: Str, visible: Visible, offered: Choices) -> Text {
       at(
         61 + choice % 4 * (panel_size + 26),
         736 + choice / 4 * (panel_size + 56),
-        "<g class=\"choice\">{heading(2, -10, 20, letter(choice))}{pictures.panel(panel)}</g>",
+        "<g class=\"choice\">{heading(2, -10, 20, letter(choice))}{pictures.panel(panel, :loose)}</g>",
       )
     )
   }

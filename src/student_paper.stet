@@ -41,13 +41,14 @@ const panel_scale = 0.75
 
 // The square stands on the left, and the choices in two columns on the right.
 fn half_page(number: Int, puzzle: Puzzle) -> Html {
-  square = pictures.square(puzzle.visible.map(pictures.panel) + [pictures.gap()])
+  shown = puzzle.visible.map(panel => pictures.panel(panel, :paper))
+  square = pictures.square(shown + [pictures.gap()])
   var parts: List<Html> = [
     heading(0, 20, 22, "Question {number}"),
     at(0, 64, scaled(panel_scale, square)),
   ]
   for choice, panel in puzzle.choices.panels {
-    picture = scaled(panel_scale, pictures.panel(panel))
+    picture = scaled(panel_scale, pictures.panel(panel, :paper))
     lettered: Html = "<g class=\"choice\">{heading(-20, 18, 18, letter(choice))}{picture}</g>"
     parts.push(at(440 + choice % 2 * 160, choice / 2 * 128, lettered))
   }
