@@ -34,3 +34,8 @@ done > every-request
 # And so does a set in which some questions get another square, and which runs past question 200.
 "$PROGRAM" full -n 260 --seed 49 --shape increase --count increase --shading increase > /dev/null
 [ "$(cat full/*-question.svg full/*-key.svg | cksum)" = "1666910750 8270009" ]
+
+# A paper keeps its files too, with or without named rules.
+"$PROGRAM" papers --paper 5,10,5 --seed 7 > /dev/null
+"$PROGRAM" papers --paper 30,29,1 --seed 7 --shape increase --count increase --shading decrease > /dev/null
+[ "$(cat papers/*-questions.html papers/*-key.html | cksum)" = "3478736656 3046848" ]

@@ -34,8 +34,12 @@ def offset(element):
     return int(x), int(y)
 
 
+def tag(element):
+    return element.tag.split("}")[-1]
+
+
 def texts(element):
-    return [t.text for t in element.iter() if t.tag.endswith("}text")]
+    return [t.text for t in element.iter() if tag(t) == "text"]
 
 
 def read_panel(element):
@@ -45,6 +49,12 @@ def read_panel(element):
     assert len(places) == len(figures) > 0
     [corners] = {len(figure[0].get("points", "").split()) for figure in figures}
     shading = SHADINGS.index(re.sub(r"url\(#|\)", "", figures.get("fill")))
+
+    # A paper draws a texture over each white figure, in place of a fill.
+    [textures] = {tuple(use.get("href") for use in figure.iter("use")) for figure in figures}
+    for texture in textures:
+        assert shading == 0
+        shading = SHADINGS.index(texture[1:])
     return {"shape": corners, "count": len(places), "places": places, "shading": shading}
 
 
@@ -58,7 +68,10 @@ def read_square(page):
 
 
 def is_framed(element):
-    return any(part.get("stroke") not in (None, "black") for part in element.iter())
+    return any(
+        part.get("stroke") not in (None, "black") or float(part.get("stroke-width", 0)) > 4
+        for part in element.iter()
+    )
 
 
 # The rules. Each takes the three lines of a finished square.
@@ -212,13 +225,12 @@ def fault(feature, has, needs):
     return f"Places: an extra figure at the {extra}." if extra else f"Places: no figure at the {lacking}."
 
 
-def check_key(key, name, visible, choices, letter):
+def check_key(key, visible, choices, letter):
     answer = choices[letter]
-    assert texts(key)[:2] == [f"The answer is {letter}", f"Key to question {name}"]
     assert read_square(key) == visible + [answer]
     assert [is_framed(cell) for cell in cells(key)] == [False] * 8 + [True]
 
-    [divider] = [part for part in key if part.tag.endswith("}line")]
+    [divider] = [part for part in key if tag(part) == "line"]
     [column] = [part for part in key if groups(part, "rule")]
     baselines = [offset(column)[1] + int(line.get("y")) for rule in column for line in rule]
     assert all(below - above >= 15 for above, below in pairwise(baselines)), "the lines overlap"
@@ -252,14 +264,14 @@ PIPS = [
 DRAWINGS = {}
 
 
-def check_gives_nothing_away(sheet, name):
-    """Equal panels are always drawn alike, and the rest of every sheet is the same but for its name."""
+def check_gives_nothing_away(sheet, name, kind):
+    """In files of one kind, equal panels are always drawn alike, and the rest is the same but for its name."""
     for panel in groups(sheet, "panel"):
         drawing = [(part.tag, dict(part.attrib), part.text, part.tail) for part in panel.iter()]
-        assert DRAWINGS.setdefault(tuple(read_panel(panel).values()), drawing) == drawing
+        assert DRAWINGS.setdefault((kind, *read_panel(panel).values()), drawing) == drawing
         panel.clear()
-    rest = xml.tostring(sheet, "unicode").replace(f"Question {name}", "Question")
-    assert DRAWINGS.setdefault("sheet", rest) == rest, "this sheet has something that others don't"
+    rest = xml.tostring(sheet, "unicode").replace(name, "NAME")
+    assert DRAWINGS.setdefault(kind, rest) == rest, "this sheet has something that others don't"
 
 
 def check_fairness(visible, choices, answer, stated):
@@ -277,13 +289,11 @@ def check_fairness(visible, choices, answer, stated):
         assert len({(panel["shape"], panel["shading"]) for panel in visible}) > 3
 
 
-def check_question(name, printed):
-    sheet = xml.parse(f"out/{name}-question.svg").getroot()
+def check_question(sheet, key, printed):
     visible = read_square(sheet)
     choices = {texts(g)[0]: read_panel(g) for g in groups(sheet, "choice")}
     assert len(visible) == 8 and "".join(choices) == "ABCDEFGH"
-    assert texts(cells(sheet)[8]) == ["?"] and texts(sheet)[1].startswith(f"Question {name}.")
-    check_gives_nothing_away(sheet, name)
+    assert texts(cells(sheet)[8]) == ["?"]
 
     letter = solve(visible, choices)
     assert letter == printed
@@ -291,9 +301,18 @@ def check_question(name, printed):
     for features in TALLIES:
         assert favorites(choices, choices.values(), features) == set(choices)
         assert favorites(choices, visible, features) != {letter}, features
-    stated = check_key(xml.parse(f"out/{name}-key.svg").getroot(), name, visible, choices, letter)
+    stated = check_key(key, visible, choices, letter)
     check_fairness(visible, choices.values(), choices[letter], stated)
     return tuple(tuple(panel.values()) for panel in visible), stated.values()
+
+
+def check_loose(name, printed):
+    sheet, key = (xml.parse(f"out/{name}-{part}.svg").getroot() for part in ["question", "key"])
+    assert texts(sheet)[1].startswith(f"Question {name}.")
+    assert texts(key)[:2] == [f"The answer is {printed}", f"Key to question {name}"]
+    square, rules = check_question(sheet, key, printed)
+    check_gives_nothing_away(sheet, f"Question {name}", "sheet")
+    return square, rules
 
 
 # Asking for questions. These are the rules that README.md promises at each level.
@@ -308,19 +327,24 @@ LEVELS = {
 }
 
 
+def naming(names):
+    return [word for option, name in zip(OPTIONS, names) if name for word in (f"--{option}", name)]
+
+
+def run(arguments):
+    return subprocess.check_output([os.environ["PROGRAM"], *arguments], text=True).splitlines()
+
+
 def sit(count, seed, level, names=(None, None, None)):
     """Checks a set of questions, and returns the rules that their keys state for each option."""
-    arguments = ["out", "-n", str(count), "--seed", str(seed), "--level", level]
-    for option, name in zip(OPTIONS, names):
-        arguments += [f"--{option}", name] if name else []
-    run = subprocess.run([os.environ["PROGRAM"], *arguments], check=True, stdout=subprocess.PIPE, text=True)
-    answers = run.stdout.splitlines()
+    arguments = ["out", "-n", str(count), "--seed", str(seed), "--level", level, *naming(names)]
+    answers = run(arguments)
     assert len(answers) == count
 
     stated, first_with = defaultdict(set), {}
     for number, line in enumerate(answers, 1):
         try:
-            square, rules = check_question(*line.split())
+            square, rules = check_loose(*line.split())
             earlier = first_with.setdefault(square, number)
             assert earlier == number or number > 200, f"question {earlier} has the same square"
             for option, rule in zip(OPTIONS, rules, strict=True):
@@ -338,6 +362,73 @@ def promised(level, names=(None, None, None)):
         option: set(product([name] if name else rules, directions))
         for option, name, rules in zip(OPTIONS, names, LEVELS[level])
     }
+
+
+# Papers.
+
+TAGS = set("html head meta title style body svg defs clipPath path use g rect circle polygon line text".split())
+
+
+def read_booklet(name, part):
+    """Returns a file and its pages, which have to be labeled, self-contained, and black and white."""
+    root = xml.parse(f"out/{name}-{part}.html").getroot()
+    defined = {f"#{element.get('id')}": element for element in root.find(".//defs")}
+    assert not re.search(r"url|@import", root.find("head/style").text)
+    for element in root.iter():
+        assert element.tag in TAGS
+        assert {element.get("fill"), element.get("stroke")} <= {None, "none", "black", "white"}
+        assert element.get("href") in [None, *defined]
+    for outline, texture in root.iterfind(".//g[@clip-path]/.."):
+        [cutter] = defined[texture.get("clip-path")[4:-1]]
+        assert cutter.attrib == outline.attrib, "a texture is cut to another shape"
+
+    pages = groups(root, "page")
+    for number, page in enumerate(pages, 1):
+        assert texts(page)[-2:] == [name, f"Page {number} of {len(pages)}"]
+    return root, pages
+
+
+def sit_paper(mix, seed, names=(None, None, None)):
+    arguments = ["out", "--paper", ",".join(map(str, mix)), "--seed", str(seed), *naming(names)]
+    printed = run(arguments)
+    name, total = "{}-paper-{}-{}-{}".format(seed, *mix), sum(mix)
+    assert sorted(os.listdir("out")) == [f"{name}-key.html", f"{name}-questions.html"]
+    paper, (front, *pages) = read_booklet(name, "questions")
+    _, (marking, *keys) = read_booklet(name, "key")
+    assert printed == [
+        f"{name}-questions.html: {total} question{'s' * (total > 1)} on {len(pages) + 1} pages",
+        f"{name}-key.html: {len(keys) + 1} pages",
+    ]
+    assert list(map(texts, groups(front, "form-line"))) == [[str(i + 1), *"ABCDEFGH"] for i in range(total)]
+    assert [len(groups(page, "question")) for page in pages] == [2] * (total // 2) + [1] * (total % 2)
+    assert texts(*groups(marking, "scores")) == [f"{level.title()} __ / {n}" for level, n in zip(LEVELS, mix) if n]
+
+    levels = [level for level, share in zip(LEVELS, mix) for _ in range(share)]
+    questions = zip(levels, groups(paper, "question"), groups(marking, "marking-line"), keys, strict=True)
+    squares, dealt = set(), defaultdict(list)
+    for number, (level, sheet, line, key) in enumerate(questions, 1):
+        try:
+            letter = texts(line)[1]
+            square, rules = check_question(sheet, key, letter)
+            marked = [rule + " (columns)" * (direction == "column") for rule, direction in rules]
+            assert texts(sheet)[0] == f"Question {number}"
+            assert texts(line) == [str(number), letter, level, *marked]
+            assert texts(key)[:2] == [f"Key to question {number}", f"The answer is {letter}"]
+            assert all(rule in allowed for rule, allowed in zip(rules, promised(level, names).values()))
+            assert square not in squares
+        except Exception:
+            print(f"question {number} failed, from: {' '.join(arguments)}")
+            raise
+        squares.add(square)
+        _, (count_rule, _), _ = rules
+        dealt[level].append(count_rule)
+
+    for level, counts in dealt.items():
+        size = len(LEVELS[level][1])
+        rounds = [counts[start:start + size] for start in range(0, len(counts), size)]
+        assert names[1] or all(len(set(each)) == len(each) for each in rounds), arguments
+    check_gives_nothing_away(paper, name, f"paper of {total}")
+    shutil.rmtree("out")
 
 
 # Each level has all of its rules, and no others.
@@ -358,3 +449,11 @@ for rule in ["increase", "decrease"]:
 for level, *names in product(LEVELS, *([None, *rules] for rules in OPTIONS.values())):
     stated = sit(1, 4, level, names)
     assert all(stated[option] <= rules for option, rules in promised(level, names).items()), (level, names)
+
+# Papers of one length differ only in their name and panels, whatever their levels and rules.
+for seed, mix in enumerate([(5, 10, 5), (9, 0, 11), (0, 0, 7), (3, 4, 0), (1, 0, 0), (0, 0, 1), (0, 0, 60)]):
+    sit_paper(mix, seed)
+sit_paper((20, 20, 20), 2**63 - 1, ["increase"] * 3)
+for option, rules in OPTIONS.items():
+    for rule in rules:
+        sit_paper((2, 2, 3), 7, [rule if each == option else None for each in OPTIONS])
