@@ -121,6 +121,42 @@ fn save_loose(options: Options) {
 }
 
 fn save_paper(options: Options, mix: Mix) {
+  // There's one paper, and it's the one that was asked for.
+  claim Paper.questions.calls.size == 1
+  claim before Paper.questions(asked) {
+    (options.seed is none or options.seed == asked.seed)
+      and (asked.mix, asked.shape, asked.count, asked.shading)
+        == (mix, options.shape, options.count, options.shading)
+  }
+
+  // Both files are drawn from its questions in the same order, and the student's from just what a
+  // student may see.
+  claim before student_paper.pages(puzzles) {
+    last Paper.questions returned made
+      and puzzles.size == made.size
+      and every i, puzzle in puzzles {
+        puzzle.visible == made[i].visible and puzzle.choices.panels == made[i].choices.panels
+      }
+  }
+
+  claim before paper_key.pages(shares, keyed) {
+    last Paper.questions returned made and shares == mix and keyed == made
+  }
+
+  claim before saving.save_pair(_, saved_as, kind, questions_file, key_file) {
+    last Paper.questions(asked) returned _
+      and last student_paper.pages returned for_student
+      and last paper_key.pages returned for_tutor
+      and saved_as == asked.name()
+      and kind == :paper
+      and questions_file == booklet.bind(saved_as, "questions", for_student)
+      and key_file == booklet.bind(saved_as, "key", for_tutor)
+  }
+
+  // Nothing is printed until both are saved.
+  claim before Console.print(_) { saving.save_pair returned _ }
+  claim if succeeds { Console.print.calls.size == 2 }
+
   paper = Paper {
     seed: options.choose_seed(),
     mix,

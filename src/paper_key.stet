@@ -56,6 +56,15 @@ const list_top = 112
 const list_height = 960
 
 fn marking_list(mix: Mix, set: [Question]) -> Html {
+  // Each question has one line, under the number of its place in the list.
+  claim before marking_line(number, level, listed) {
+    number == marking_line.calls.size + 1
+      and level == mix.level_of(number)
+      and listed == set[number - 1]
+  }
+
+  claim marking_line.calls.size == set.size
+
   var parts: List<Html> = [heading(60, 76, 28, "Marking list")]
   for column in columns {
     parts.push(heading(column.left, list_top - 6, 13, column.title))
@@ -86,6 +95,13 @@ fn key_page(number: Int, question: Question) -> Html {
 
 pub fn pages(mix: Mix, set: [Question]) -> List<Html> {
   require set.size == mix.total()
+
+  // Each question has one key, under the number of its place in the list.
+  claim before key_page(number, drawn) {
+    number == key_page.calls.size + 1 and drawn == set[number - 1]
+  }
+
+  claim key_page.calls.size == set.size
 
   var all: List<Html> = [marking_list(mix, set)]
   for i, question in set { all.push(key_page(i + 1, question)) }

@@ -28,6 +28,8 @@ fn Paper.stream(self, purpose: Str) -> Rng {
 
 // Returns a level's count patterns in the order of one of its rounds, counting from 0.
 fn Paper.round(self, level: Level, nth: Int) -> List<Pattern> {
+  claim is_permutation(result, count_patterns(level))
+
   var rng = @stream("{level.name} round {nth}"), patterns = count_patterns(level)
   rng.shuffle(edit patterns)
   patterns
@@ -41,12 +43,19 @@ fn Paper.dealt(self, level: Level, nth: Int) -> Pattern {
 
 // Returns what's asked of the question with this number, counting from 1.
 fn Paper.request(self, number: Int) -> Request {
+  claim result.level == @mix.level_of(number)
+  claim (result.shape, result.shading) == (@shape, @shading)
+  claim @count is none or result.count == @count
+
   level = @mix.level_of(number)
   count = @count else @dealt(level, number - 1 - @mix.before(level))
   Request { level, shape: @shape, count, shading: @shading }
 }
 
 fn Paper.question(self, number: Int, earlier: [Visible]) -> Question {
+  claim @request(number).is_met_by(result.rules)
+  claim not earlier.has(result.visible)
+
   var rng = @stream("question {number}")
   plan = @request(number).plan(edit rng)
   maker.make(edit rng, plan, earlier).question
@@ -54,6 +63,13 @@ fn Paper.question(self, number: Int, earlier: [Visible]) -> Question {
 
 // Returns the questions in the order of their numbers.
 pub fn Paper.questions(self) -> List<Question> uses nothing {
+  claim terminates
+  claim result.size == @mix.easy + @mix.medium + @mix.hard
+  claim every i, question in result { @request(i + 1).is_met_by(question.rules) }
+
+  // No square comes twice, even across levels.
+  claim every i in 0..result.size, j in 0..i { result[i].visible != result[j].visible }
+
   var made = List<Question>()
   for i in 0..@mix.total() {
     made.push(@question(i + 1, made.map(question => question.visible)))

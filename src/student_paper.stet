@@ -57,6 +57,13 @@ fn half_page(number: Int, puzzle: Puzzle) -> Html {
 }
 
 pub fn pages(puzzles: [Puzzle]) -> List<Html> {
+  // Each puzzle is drawn once, under the number of its place in the list.
+  claim before half_page(number, drawn) {
+    number == half_page.calls.size + 1 and drawn == puzzles[number - 1]
+  }
+
+  claim half_page.calls.size == puzzles.size
+
   var all: List<Html> = [front_page(puzzles.size)]
   for i, puzzle in puzzles {
     half = half_page(i + 1, puzzle)
