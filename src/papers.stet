@@ -29,6 +29,7 @@ fn Paper.stream(self, purpose: Str) -> Rng {
 // Returns a level's count patterns in the order of one of its rounds, counting from 0.
 fn Paper.round(self, level: Level, nth: Int) -> List<Pattern> {
   claim is_permutation(result, count_patterns(level))
+  claim every i in 0..result.size, j in 0..i { result[i] != result[j] }
 
   var rng = @stream("{level.name} round {nth}"), patterns = count_patterns(level)
   rng.shuffle(edit patterns)
@@ -37,15 +38,30 @@ fn Paper.round(self, level: Level, nth: Int) -> List<Pattern> {
 
 // Returns the count pattern that a level deals to one of its own questions, counting from 0.
 fn Paper.dealt(self, level: Level, nth: Int) -> Pattern {
+  claim count_patterns(level).has(result)
+  claim {
+    size = count_patterns(level).size
+    @round(level, nth / size).find(result) == nth % size
+  }
+
   round_size = count_patterns(level).size
   @round(level, nth / round_size)[nth % round_size]
+}
+
+// A round has as many questions as its level has count patterns, so a whole one has them all.
+pub proof fn a_round_repeats_no_pattern(paper: Paper, level: Level, earlier: Int, later: Int) {
+  require 0 <= earlier < later
+  require earlier / count_patterns(level).size == later / count_patterns(level).size
+  claim if paper.dealt(level, earlier) returns one and paper.dealt(level, later) returns other {
+    one != other
+  }
 }
 
 // Returns what's asked of the question with this number, counting from 1.
 fn Paper.request(self, number: Int) -> Request {
   claim result.level == @mix.level_of(number)
   claim (result.shape, result.shading) == (@shape, @shading)
-  claim @count is none or result.count == @count
+  claim result.count == (@count else @dealt(result.level, number - 1 - @mix.before(result.level)))
 
   level = @mix.level_of(number)
   count = @count else @dealt(level, number - 1 - @mix.before(level))
