@@ -1,7 +1,10 @@
 # Notes
 
 ## Open questions about the spec
-None.
+- **Should loose sheets draw their shadings as a paper does?** Chromium prints a loose sheet's
+  dotted, striped and cross-hatched figures as coarse bitmaps: 7-001 took seven seconds, and made an
+  18 MB PDF. A paper draws them as lines, which print sharply and quickly. I left the loose sheets
+  alone, since their files have to stay as they are, and a changed one would be refused in its folder.
 
 ## What must always hold
 A paper is a set of its own, so all of these hold for it too.

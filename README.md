@@ -2,13 +2,14 @@
 
 Makes three-by-three picture reasoning questions, in which the ninth picture is missing. Each is an
 A4 sheet in SVG with eight choices. Its key, another SVG, states the hidden rules in plain sentences
-and says what each wrong choice breaks.
+and says what each wrong choice breaks. It also makes whole practice papers, ready to print.
 
 Build it with `stet build`, and then:
 
     tmp/main tmp/questions                                  # one new question
     tmp/main tmp/questions -n 20 --level hard --seed 7      # the same twenty every time
     tmp/main tmp/questions -n 5 --count overlay             # practice for one rule
+    tmp/main tmp/questions --paper 5,10,5 --seed 7          # a whole paper, and its key
 
 The second saves `7-001-question.svg`, `7-001-key.svg` and so on, and prints each question's name
 and answer. It never replaces a file: if a different one has the name, it stops and exits with 1, as
@@ -23,6 +24,23 @@ two sets may share one by chance.
 A question that had a second answer or a repeated square in an earlier version now has another
 square, with the same choices, rules and letter. A folder that holds its old sheet or key is refused
 at that question, and the old key can't be made again, so keep it.
+
+## A practice paper
+`--paper 5,10,5` makes 5 easy, 10 medium and 5 hard questions, numbered 1 to 20. The three numbers
+must total 1 to 60, and can't go with `-n` or `--level`. With seed 7, it saves just these two files:
+- `7-paper-5-10-5-questions.html` is for the student. It has an answer form, and then two questions
+  to a page, with panels 30 mm wide.
+- `7-paper-5-10-5-key.html` has a marking list, and then a page for each question's key. The list
+  gives each question's letter, level and rules, with "(columns)" after any that runs down them.
+
+Open each in a browser, and print it on A4. They need no other file and no script.
+
+A named rule applies to every question. Unless you give `--count`, each level deals its count rules
+in shuffled rounds, so seven hard questions have all seven. No square comes twice in a paper.
+
+Another seed, other numbers or another named rule makes an unrelated paper. Named rules aren't in
+its name, so papers that differ only in those need their own folders. If either name holds a
+different file, neither is saved, and it exits with 1. The same command restores a missing file.
 
 ## The rules
 Shape, count and shading each get a rule. `--level` (easy, medium or hard) chooses them, and
@@ -84,21 +102,30 @@ every question that has just those rules.
 - The search for a square ends, and never changes the choices or the answer that were drawn. The
   checks below reject no square that meets them. That the search finds one is only tested.
 - No two of a set's first 200 sheets are drawn from the same eight panels in the same order.
-- A question keeps the first square that its search finds, unless that would be a repeat among the
-  first 200, or the search has passed over one with a second answer. Whichever square it gets, its
-  choices, rules and letter are the same. Among the first 200, its new square is never one that a
+- A loose question keeps the first square that its search finds, unless that would be a repeat among
+  the first 200, or the search has passed over one with a second answer. Whichever square it gets,
+  its choices, rules and letter are the same. Among the first 200, its new square is never one that a
   later question would have kept. That the first square is the one that earlier versions made is
   only tested.
-- A question depends on nothing but its seed, its number, the level and the named rules.
-- Unless saving fails, as many questions as you asked for are saved, numbered from 1, and each one's
-  answer is printed. The exit codes are only tested.
+- A loose question depends on nothing but its seed, its number, the level and the named rules.
+- Unless saving fails, as many loose questions as you asked for are saved, numbered from 1, and each
+  one's answer is printed. The exit codes are only tested.
 - A sheet and its key are drawn from the same question, and the sheet from just its name, the
   visible panels and the choices. A printed letter is the answer to the question that was just
   saved. What the drawings show is only tested.
 - A sheet is saved only once its own key has been saved or found. No key is saved if the sheet's
   name was found to hold another sheet, or one that can't be read. The program only reads, makes
   folders and creates new files, so none is replaced or removed. This trusts the disk to refuse a
-  name that's taken, which some shared folders don't do when two runs save at once.
+  name that's taken, which some shared folders don't do when two runs save at once. All of that
+  goes for a student's paper and its key too, and nothing is printed until both are there.
+- A paper has as many questions as you asked for, with the levels in order and any named rule in
+  each, and no two have the same square. They depend on nothing but the seed, the three numbers and
+  the named rules.
+- Unless you name the count, a level deals only its own count rules, and none twice in a round.
+  Which those are, and that the rounds are shuffled, is only tested.
+- Each number in the student's paper, the marking list and the key is drawn from the same question,
+  and the student's from just its visible panels and choices. What the drawings show, including the
+  listed letter, and which page they land on, is only tested.
 
 **Checked on every question,** with a proof that no question can exist without these being true:
 - Every known rule that fits the visible panels, by rows or by columns, predicts the answer.
@@ -115,6 +142,11 @@ every question that has just those rules.
   from their SVG alone, with its own copy of the rules, and checks each key against them. They cover
   all 900 mixes of level and named rules. It also checks that no sheet carries a mark, and that the
   levels and the wrong choices are as described here and in NOTES.md.
+- A paper's pages. test/solve.py also solves 27 papers, and checks their marking lists and keys. In
+  the students' files, papers of one length differ only in their name and their panels.
+- That a paper prints properly. test/print.py prints the shortest and the longest in Chromium, if
+  it's installed, and counts the A4 pages. It measures that nothing overlaps or comes within 10 mm
+  of an edge, the panels' size, and each shading's ink. No other browser has been tried.
 - That a key's text fits. Everything that it can say stays above the dividing line or beside its own
   choice, and on the paper, when it's set in Helvetica or Arial.
 - That a question is always found. For every rule, answer and wrong value, tests sample how often a
@@ -125,8 +157,8 @@ every question that has just those rules.
 - That guessing from the choices alone is right one time in eight, and the rates in the table above.
   A student who has the program can make a key from the seed that's printed on its sheet.
 - That one set's letters don't help with another. For one seed, all 900 mixes of level and named
-  rules are compared with each other. NOTES.md has an exception, for seeds of more than twelve
-  digits.
+  rules are compared with each other, and so are 29 papers and three loose sets. NOTES.md has an
+  exception, for seeds of more than twelve digits.
 - That the files don't change unnoticed from one version to the next, for one question of each of
-  those mixes, and for a set of 260 in which some squares are replaced.
-- That a failing disk, or two runs at once, leaves no question without its own key.
+  those mixes, for a set of 260 in which some squares are replaced, and for two papers.
+- That a failing disk, or two runs at once, leaves no question or paper without its own key.
