@@ -1,10 +1,7 @@
 # Notes
 
 ## Open questions about the spec
-- **Should loose sheets draw their shadings as a paper does?** Chromium prints a loose sheet's
-  dotted, striped and cross-hatched figures as coarse bitmaps: 7-001 took seven seconds, and made an
-  18 MB PDF. A paper draws them as lines, which print sharply and quickly. I left the loose sheets
-  alone, since their files have to stay as they are, and a changed one would be refused in its folder.
+None.
 
 ## What must always hold
 A paper is a set of its own, so all of these hold for it too.
@@ -32,10 +29,14 @@ A paper is a set of its own, so all of these hold for it too.
    million.
 8. The same seed and options make the same questions, and the same paper, byte for byte. Asking for
    more with `-n` leaves the earlier ones as they were, but a longer paper is a different paper.
+   `--from` only chooses which of a set's questions to save: each is what a run from 1 makes.
 9. No two of a set's first 200 questions show the same eight panels in the same places, whatever the
-   options, and even across a paper's levels. A square with two rows swapped isn't a repeat.
+   options, and even across a paper's levels or runs that start at different questions. A square
+   with two rows swapped isn't a repeat.
 10. A number means the same question in the student's paper, the marking list and the key, and the
     listed letter is that question's one right choice.
+11. Just the questions that I asked for are saved and printed, in order, each with its own key. The
+    files of earlier questions needn't be there, and any that are there are left alone.
 
 ## Other rules
 - A panel has 1 to 9 figures of one shape and one shading. Under a rule about their number, they
@@ -59,6 +60,9 @@ A paper is a set of its own, so all of these hold for it too.
 - When shape and shading are both one of each, a shape doesn't always have the same shading.
 - Medium with no named rule, whether or not `--level medium` is written, keeps the letters that it
   has always had for every seed. It keeps its pictures too, unless one would break rule 1, 3 or 9.
+- `--from 1` is refused without `--seed` or with `--paper`, as any other `--from` is.
+- `--from 021` is question 21, as it's written in a sheet's name.
+- Loose sheets keep their shadings as they are, because they've been handed out.
 - `--paper`'s numbers are plain digits, with no sign or space. `05,10,5` is the paper `5,10,5`.
 - The student's paper doesn't label a question with its level, since that would narrow its rules.
 - A paper's key frames the answer in black, where a loose key frames it in green.
