@@ -146,3 +146,14 @@ pub fn Request.question(self, seed: Int, number: Int, earlier: [Visible]) -> Que
 
   @make(seed, number, taken).question
 }
+
+// Returns the `earlier` that a question needs. They're made again, since which square a question
+// gets depends on those before it. That's never more than 200, however high the number is.
+pub fn Request.squares_before(self, seed: Int, number: Int) -> List<Visible> uses nothing {
+  var squares = List<Visible>()
+  for earlier in 1..min(number, without_repeats + 1) {
+    squares.push(@question(seed, earlier, squares).visible)
+  }
+
+  squares
+}

@@ -157,3 +157,22 @@ test "of the questions that have had a square, the first in the set keeps it" (s
     expect (question.visible == own) == seen.add(own)
   }
 }
+
+test "the squares before a question are those of a run from 1, as far as the 200th" {
+  squares = set_of(three_increases, 49, 260).map(question => question.visible)
+  (number, count) = each((1, 0), (2, 1), (92, 91), (200, 199), (201, 200), (1_000_000, 200))
+  expect three_increases.squares_before(49, number) == squares[..count]
+}
+
+test "a question is the same when it's made without going through its set" (
+  request: Request,
+  seed: Int,
+  skipped: u8,
+) {
+  set_time_limit(120s)
+  number = Int(skipped) + 1
+  for asked in [request, three_increases] {
+    expect asked.question(seed, number, asked.squares_before(seed, number))
+      == set_of(asked, seed, number)[skipped]
+  }
+}
