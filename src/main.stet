@@ -12,7 +12,7 @@ import ./levels { BasicPattern, Level, Request, without_repeats }
 import ./mixes { Mix }
 import ./paper_key
 import ./papers { Paper }
-import ./rules { Pattern, Visible }
+import ./rules { Pattern }
 import ./saving { Kind, Taken }
 import ./sheet
 import ./student_paper { Puzzle }
@@ -21,6 +21,7 @@ import ./student_paper { Puzzle }
 data Options {
   folder: cli.File,        // where to save them
   questions: Positive?,    // how many to make (1 by default)
+  from: Start?,            // start at this question of the set (1 by default, and needs --seed)
   paper: Mix?,             // make one paper in HTML instead, with this many questions at each level
   seed: Seed?,             // the same seed and options make the same questions (random by default)
   level: Level?,           // how hard the rules are (medium by default)
@@ -29,7 +30,9 @@ data Options {
   shading: BasicPattern?,  // the shading's rule, in place of the level's
 }
   where paper is none or questions is none, "--paper can't go with -n, since it says how many",
-    paper is none or level is none, "--paper can't go with --level, since it gives the levels"
+    paper is none or level is none, "--paper can't go with --level, since it gives the levels",
+    paper is none or from is none, "--paper can't go with --from, since a paper is saved whole",
+    from is none or seed is not none, "--from needs --seed, to say which set to carry on"
 
 Options is cli.Cli {
   folder as "FOLDER",
@@ -42,6 +45,7 @@ Options is cli.Cli {
 }
 
 type Positive = Int where it >= 1, "must be at least 1"
+type Start = Int where 1 <= it <= 1_000_000, "must be from 1 to 1000000"
 type Seed = Int where it >= 0, "can't be negative"
 
 fn Options.choose_seed(self) -> Int { @seed else Random.below(1_000_000_000) }
@@ -105,11 +109,15 @@ fn save_loose(options: Options) {
   }
 
   io.make_folders(folder)
-  var squares = List<Visible>()
-  for number in 1..=(options.questions else 1) {
-    invariant number > without_repeats + 1
+  first = options.from else 1
+  var squares = request.squares_before(seed, first)
+
+  // This counts the questions, since the largest -n would make the last one's number overflow.
+  for done in 0..(options.questions else 1) {
+    invariant first + done > without_repeats + 1
       or every sheet.draw(_, shown, _) returned _ { squares.has(shown) }
 
+    number = first + done
     question = request.question(seed, number, squares)
     if number <= without_repeats { squares.push(question.visible) }
 

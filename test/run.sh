@@ -3,6 +3,7 @@
 set -eu
 
 "$PROGRAM" --help | grep -q usage
+"$PROGRAM" --help | grep -q -e '--from N'
 
 "$PROGRAM" week/one -n 1000 --seed 9223372036854775807 --level hard > answers
 [ "$(wc -l < answers)" -eq 1000 ]
@@ -34,6 +35,19 @@ done > every-request
 # And so does a set in which some questions get another square, and which runs past question 200.
 "$PROGRAM" full -n 260 --seed 49 --shape increase --count increase --shading increase > /dev/null
 [ "$(cat full/*-question.svg full/*-key.svg | cksum)" = "1666910750 8270009" ]
+
+# That set has the same files if it's made twenty at a time, or one at a time, in either order.
+increases="--seed 49 --shape increase --count increase --shading increase"
+for first in $(seq 1 20 260); do "$PROGRAM" weekly $increases --from $first -n 20; done > weeks
+for first in $(seq 260 -1 1); do "$PROGRAM" singly $increases --from $first; done > singles
+diff -r full weekly
+diff -r full singly
+sort singles | diff weeks -
+
+# The latest start doesn't go through the questions before it, and -n carries on past it.
+timeout 5 "$PROGRAM" late --seed 9223372036854775807 --level hard --from 1000000 -n 2 > answers
+[ "$(cut -d ' ' -f 1 answers | cut -d - -f 2 | tr '\n' ' ')" = "1000000 1000001 " ]
+[ "$(ls -A late | wc -l)" -eq 4 ]
 
 # A paper keeps its files too, with or without named rules.
 "$PROGRAM" papers --paper 5,10,5 --seed 7 > /dev/null
