@@ -1,4 +1,6 @@
 // Turns what the tutor asks for into questions, and chooses which rules each one hides.
+part proofs/levels
+
 import random { Rng }
 import xxh
 import ./maker { Made, Plan }
@@ -147,11 +149,30 @@ pub fn Request.question(self, seed: Int, number: Int, earlier: [Visible]) -> Que
   @make(seed, number, taken).question
 }
 
+// Whether a set begins with these squares, when each question is given the ones before it.
+spec fn Request.begins_with(self, seed: Int, squares: [Visible]) -> Bool {
+  last = squares.last() else return true
+  earlier = squares[..squares.size - 1]
+  @begins_with(seed, earlier)
+    and @question(seed, squares.size, earlier) returns _
+    and @question(seed, squares.size, earlier).visible == last
+}
+
+// Whether these are the squares of the set's questions before this one, as far as the 200th.
+pub spec fn Request.leads_up_to(self, seed: Int, number: Int, squares: [Visible]) -> Bool {
+  squares.size == min(number - 1, without_repeats) and @begins_with(seed, squares)
+}
+
 // Returns the `earlier` that a question needs. They're made again, since which square a question
 // gets depends on those before it. That's never more than 200, however high the number is.
 pub fn Request.squares_before(self, seed: Int, number: Int) -> List<Visible> uses nothing {
+  require number >= 1
+  claim @leads_up_to(seed, number, result)
+
   var squares = List<Visible>()
   for earlier in 1..min(number, without_repeats + 1) {
+    invariant @leads_up_to(seed, earlier, squares)
+
     squares.push(@question(seed, earlier, squares).visible)
   }
 

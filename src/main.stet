@@ -69,19 +69,15 @@ fn save_loose(options: Options) {
         == (options.level else :medium, options.shape, options.count, options.shading)
   }
 
-  // It's also given the squares of the questions before it, which depend on no more than that.
-  claim before Request.question(_, _, nth, given) {
-    if nth == 1 {
-      given.is_empty()
-    } else {
-      last Request.question(_, _, _, before) returned previous
-        and given == if nth - 1 <= without_repeats { before + [previous.visible] } else { before }
-    }
+  // It's also given the squares of the questions before it, even those that this run skipped.
+  claim before saving.save_pair(_, _, _, _, _) {
+    last Request.question(asked, from_seed, nth, given) returned _
+      and asked.leads_up_to(from_seed, nth, given)
   }
 
   // No two of the first 200 sheets show the same square.
   claim before sheet.draw(_, visible, _) {
-    sheet.draw.calls.size >= 200
+    (options.from else 1) + sheet.draw.calls.size > 200
       or every sheet.draw(_, earlier, _) returned _ { earlier != visible }
   }
 
@@ -92,8 +88,15 @@ fn save_loose(options: Options) {
       and line == "{name} {letter(question.answer)}"
   }
 
-  // The questions are numbered from 1, and it only succeeds if all of them were saved and printed.
-  claim before Request.question(_, _, nth, _) { nth == saving.save_pair.calls.size + 1 }
+  // The questions are numbered on from the one that was asked for, and each is printed before the
+  // next is saved. There are never too many, and it only succeeds if all were saved and printed.
+  claim before saving.save_pair(_, _, _, _, _) {
+    last Request.question(_, _, nth, _) returned _
+      and nth == (options.from else 1) + saving.save_pair.calls.size
+      and Console.print.calls.size == saving.save_pair.calls.size
+      and saving.save_pair.calls.size < (options.questions else 1)
+  }
+
   claim if succeeds {
     saving.save_pair.calls.size == (options.questions else 1)
       and Console.print.calls.size == (options.questions else 1)
@@ -114,6 +117,8 @@ fn save_loose(options: Options) {
 
   // This counts the questions, since the largest -n would make the last one's number overflow.
   for done in 0..(options.questions else 1) {
+    invariant saving.save_pair.calls.size == done and Console.print.calls.size == done
+    invariant request.leads_up_to(seed, first + done, squares)
     invariant first + done > without_repeats + 1
       or every sheet.draw(_, shown, _) returned _ { squares.has(shown) }
 
