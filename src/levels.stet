@@ -171,8 +171,6 @@ pub fn Request.squares_before(self, seed: Int, number: Int) -> List<Visible> use
 
   var squares = List<Visible>()
   for earlier in 1..min(number, without_repeats + 1) {
-    invariant @leads_up_to(seed, earlier, squares)
-
     squares.push(@question(seed, earlier, squares).visible)
   }
 
