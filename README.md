@@ -8,6 +8,7 @@ Build it with `stet build`, and then:
 
     tmp/main tmp/questions                                  # one new question
     tmp/main tmp/questions -n 20 --level hard --seed 7      # the same twenty every time
+    tmp/main tmp/week-two -n 20 --seed 7 --from 21          # questions 21 to 40 of a set
     tmp/main tmp/questions -n 5 --count overlay             # practice for one rule
     tmp/main tmp/questions --paper 5,10,5 --seed 7          # a whole paper, and its key
 
@@ -24,6 +25,18 @@ two sets may share one by chance.
 A question that had a second answer or a repeated square in an earlier version now has another
 square, with the same choices, rules and letter. A folder that holds its old sheet or key is refused
 at that question, and the old key can't be made again, so keep it.
+
+Chromium prints loose sheets slowly, and their dotted, striped and cross-hatched figures come out as
+coarse bitmaps. One sheet took seven seconds. A paper prints better: it's sharp, and quick.
+
+## Carrying on a set
+`--from N` starts at question N, and `-n` still says how many. So `--seed 7 --from 21 -n 3` saves
+7-021, 7-022 and 7-023, just as a run from question 1 would make them. To make one lost key again,
+give its number and no `-n`. Give the same level and named rules as before, or it's another set.
+
+The earlier questions aren't saved or printed, and needn't be in the folder. Any that are there are
+left alone. N is from 1 to 1000000, and `-n` may carry on past that. `--from` needs `--seed`, and
+can't go with `--paper`.
 
 ## A practice paper
 `--paper 5,10,5` makes 5 easy, 10 medium and 5 hard questions, numbered 1 to 20. The three numbers
@@ -101,15 +114,18 @@ every question that has just those rules.
   that you named is the one used. Which rules a level chooses is only tested.
 - The search for a square ends, and never changes the choices or the answer that were drawn. The
   checks below reject no square that meets them. That the search finds one is only tested.
-- No two of a set's first 200 sheets are drawn from the same eight panels in the same order.
+- No two of a set's first 200 sheets are drawn from the same eight panels in the same order, even
+  if they're saved by runs that start at different questions.
 - A loose question keeps the first square that its search finds, unless that would be a repeat among
   the first 200, or the search has passed over one with a second answer. Whichever square it gets,
   its choices, rules and letter are the same. Among the first 200, its new square is never one that a
   later question would have kept. That the first square is the one that earlier versions made is
   only tested.
-- A loose question depends on nothing but its seed, its number, the level and the named rules.
-- Unless saving fails, as many loose questions as you asked for are saved, numbered from 1, and each
-  one's answer is printed. The exit codes are only tested.
+- A loose question depends on nothing but its seed, its number, the level and the named rules. So
+  it's the same with `--from` as without.
+- Unless saving fails, just as many loose questions as you asked for are saved, in order from
+  question 1 or from `--from`, and each one's answer is printed. The exit codes, which command lines
+  are refused, and that earlier questions' files don't affect a run are only tested.
 - A sheet and its key are drawn from the same question, and the sheet from just its name, the
   visible panels and the choices. A printed letter is the answer to the question that was just
   saved. What the drawings show is only tested.
@@ -161,4 +177,5 @@ every question that has just those rules.
   exception, for seeds of more than twelve digits.
 - That the files don't change unnoticed from one version to the next, for one question of each of
   those mixes, for a set of 260 in which some squares are replaced, and for two papers.
+- That `--from 1000000` answers at once.
 - That a failing disk, or two runs at once, leaves no question or paper without its own key.
