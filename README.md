@@ -104,62 +104,72 @@ The last two are shortcuts to the rules. A steady change never repeats a value i
 every question that has just those rules.
 
 ## How sure it is
-**Proved:**
+**Proved.** The proofs don't cover reading the command line, or what the drawings show.
+
+For every question:
 - The eight choices all differ, and in shape, count, places and shading, each is exactly as common
   as every other. So picking the one with the most common features is always an eight-way tie.
 - For each rule and each reading, the program finds exactly the value that would complete the
   square, if there is one. It reads the right features of the right panels, and its quarter turn is
   clockwise.
-- A question has a known rule for shape, one for count or places and one for shading, and any rule
-  that you named is the one used. Which rules a level chooses is only tested.
+- A question has a known rule for shape, one for count or places and one for shading. Any rule that
+  you named is the one used.
 - The search for a square ends, and never changes the choices or the answer that were drawn. The
-  checks below reject no square that meets them. That the search finds one is only tested.
-- No two of a set's first 200 sheets are drawn from the same eight panels in the same order, even
-  if they're saved by runs that start at different questions.
-- A loose question keeps the first square that its search finds, unless that would be a repeat among
-  the first 200, or the search has passed over one with a second answer. Whichever square it gets,
-  its choices, rules and letter are the same. Among the first 200, its new square is never one that a
-  later question would have kept. That the first square is the one that earlier versions made is
-  only tested.
-- A loose question depends on nothing but its seed, its number, the level and the named rules. So
-  it's the same with `--from` as without.
-- Unless saving fails, just as many loose questions as you asked for are saved, in order from
-  question 1 or from `--from`, and each one's answer is printed. The exit codes, which command lines
-  are refused, and that earlier questions' files don't affect a run are only tested.
+  checks below reject no square that meets them.
+
+For loose sheets:
+- A question depends on nothing but its seed, its number, the level and the named rules. So it's the
+  same with `--from` as without.
+- No two of a set's first 200 sheets have the same eight panels in the same order, even if different
+  runs saved them.
+- A question keeps the first square that's found for it, unless that has a second answer or would be
+  a repeat among the first 200. If it gets another, its choices, rules and letter stay the same.
+  Among the first 200, it never takes a square that a later question would have kept.
+- A run that succeeds has saved just the questions that you asked for, in order, and printed each
+  one's answer after saving it.
 - A sheet and its key are drawn from the same question, and the sheet from just its name, the
-  visible panels and the choices. A printed letter is the answer to the question that was just
-  saved. What the drawings show is only tested.
-- A sheet is saved only once its own key has been saved or found. No key is saved if the sheet's
-  name was found to hold another sheet, or one that can't be read. The program only reads, makes
-  folders and creates new files, so none is replaced or removed. This trusts the disk to refuse a
-  name that's taken, which some shared folders don't do when two runs save at once. All of that
-  goes for a student's paper and its key too, and nothing is printed until both are there.
-- A paper has as many questions as you asked for, with the levels in order and any named rule in
-  each, and no two have the same square. They depend on nothing but the seed, the three numbers and
-  the named rules.
-- Unless you name the count, a level deals only its own count rules, and none twice in a round.
-  Which those are, and that the rounds are shuffled, is only tested.
+  visible panels and the choices.
+
+For a paper:
+- It has as many questions as you asked for, and no two have the same square. They depend on nothing
+  but the seed, the three numbers and the named rules.
+- The levels come in order, in that each question's count rule is one of its level's, unless you
+  name the count. No count rule is dealt twice in a round.
 - Each number in the student's paper, the marking list and the key is drawn from the same question,
-  and the student's from just its visible panels and choices. What the drawings show, including the
-  listed letter, and which page they land on, is only tested.
+  and the student's from just its visible panels and choices.
+- Nothing is printed until both files are there.
+
+For saving a sheet, or a student's paper:
+- It's saved only once its own key has been saved or found. No key is saved if the sheet's name was
+  found to hold another sheet, or one that can't be read.
+- No file is replaced or removed. This trusts the disk to refuse a name that's taken, which some
+  shared folders don't do when two runs save at once.
 
 **Checked on every question,** with a proof that no question can exist without these being true:
 - Every known rule that fits the visible panels, by rows or by columns, predicts the answer.
 - None of the three other readings of the counts leads to a wrong choice. An argument that's neither
-  a known rule nor one of those still could.
+  a known rule nor one of those still can, and REVIEWS.md has examples.
 - The answer obeys the key's three rules, and each other choice breaks at least one.
 - Among the visible panels, some wrong choice is at least as common as the answer in shape, count,
   places and shading at once. So the most common features never single out the answer, whichever of
-  them you count and however much each one weighs.
+  them you count and however much each one weighs. That's counting panels, and not the figures in
+  them.
 
 **Only tested:**
+- That the command does what you typed: how it reads your options, which ones it refuses, and its
+  exit codes.
+- That a run succeeds when nothing is in its way, whatever the files of earlier questions hold.
 - The table of known rules, which the proofs take as given.
+- That a question is as hard as its level says: which rules it gets, and which way they run. In a
+  paper, only the count rule is proved to follow the level.
+- That a paper's rounds are shuffled.
 - The pictures and the key's sentences. test/solve.py (Python 3.10 or later) solves 3,370 questions
   from their SVG alone, with its own copy of the rules, and checks each key against them. They cover
   all 900 mixes of level and named rules. It also checks that no sheet carries a mark, and that the
   levels and the wrong choices are as described here and in NOTES.md.
-- A paper's pages. test/solve.py also solves 27 papers, and checks their marking lists and keys. In
-  the students' files, papers of one length differ only in their name and their panels.
+- A paper's pages, including the letters in its marking list. test/solve.py also solves 27 papers,
+  and checks their marking lists and keys. In the students' files, papers of one length differ only
+  in their name and their panels.
 - That a paper prints properly. test/print.py prints the shortest and the longest in Chromium, if
   it's installed, and counts the A4 pages. It measures that nothing overlaps or comes within 10 mm
   of an edge, the panels' size, and each shading's ink. No other browser has been tried.
