@@ -1,5 +1,43 @@
 # Reviews
 
+## 2027-01-07, of f68c7a7 (a second look, where the review below didn't go)
+**No bug found.** Two more cases of gaps that README.md names are below for the owner. The earlier
+review's two questions are still open.
+
+### What I tried
+- Sheets that were handed out long ago: 16,330 questions against the first version (8f18db9, plain
+  medium) and the one before the readings (745c9d9, other options). No letter changed. The 92 that
+  differ are just those that broke rule 1, 3 or 9 of NOTES.md, and they keep their choices and rules.
+- 464 runs of sheets and of a paper in which a call to the system failed, or the run was killed at
+  one, taking each open, write, sync and rename in turn. Also a disk with no hard links or locks, by
+  failing those calls. No file was cut short, no sheet lacked its key, nothing unsaved was printed,
+  and the same command then finished the job and left no stray file.
+- README.md's table of tricks, measured again on 6,000 questions a column. It's right to about a
+  point. With no named rule, three other ways to count what's most common did no better than a guess.
+- The letters of 97 seeds against each other, also shifted by up to 20 questions. They agree only by
+  chance. Rule 7's limit of twelve digits holds, by arithmetic on the number that it gives.
+- 30,000 questions about places, against mirrors, slides and every other way to combine two panels.
+- Folders reached through `..`, `/./` and links, a name that isn't UTF-8, options misspelt or given
+  twice, and runs without a seed. An option that's given twice takes its last value without a word,
+  so `--count sum --count turn` makes only turns.
+- A paper printed on Letter, A5 and sideways A4, where it keeps its number of pages, and a key in a
+  wider font, where it still fits. A run of 50,000 questions took 35 s and under 15 MB.
+
+### For the owner to decide
+1. **At twenty sheets a week, squares may repeat from week eleven, even within one week.**
+   `out --seed 3 --from 441 -n 20` is week 23 of a plain medium set. Its 3-448 and 3-451 show the same
+   eight panels. README.md allows that from question 201 on, but the limit was set before `--from`
+   made one long set the way to work. Over 50 weeks, 3 of 20 medium seeds had a repeat, and no easy or
+   hard one did. Should the limit be higher? That would change a few sheets after the 200th. A new
+   seed every ten weeks doesn't cure it, since two sets may share a square too.
+
+2. **A quarter turn can sometimes be read as a mirror, which leads to a wrong choice.**
+   `out --seed 87 --level hard --count turn --from 18` says D. But in both whole rows, the third
+   arrangement is also the first mirrored from left to right, and that gives E. The key marks E wrong.
+   A mirror isn't a known rule, so README.md allows this. It happened on 16 of 20,000 `turn`
+   questions, and on none of 24,000 under the four overlays. Should mirrors be checked too? That would
+   change those sheets.
+
 ## 2027-01-07, of 4e7c675 (after `--paper` and `--from`)
 **No bug found.** Two gaps that README.md names could hurt, so they're below for the owner.
 
