@@ -1,6 +1,4 @@
 // Turns what the tutor asks for into questions, and chooses which rules each one hides.
-part proofs/levels
-
 import random { Rng }
 import xxh
 import ./maker { Made, Plan }
@@ -106,18 +104,14 @@ fn Request.own_square(self, seed: Int, number: Int) -> Visible? {
 // A set's first 200 questions all have different squares. After that, one may repeat.
 pub const without_repeats = 200
 
-// Returns the question with this number, counting from 1, in the request's set for a seed.
-// `earlier` has the squares of the questions before it, as far as the 200th.
-pub fn Request.question(self, seed: Int, number: Int, earlier: [Visible]) -> Question uses nothing {
+// Returns one of the first 200 questions. `earlier` has the squares of those before it.
+fn Request.question(self, seed: Int, number: Int, earlier: [Visible]) -> Question {
   claim terminates
   claim @is_met_by(result.rules)
-  claim if number <= without_repeats { not earlier.has(result.visible) }
+  claim not earlier.has(result.visible)
 
   // It keeps its own square, unless that would be a repeat.
-  claim if @own_square(seed, number) is some(own)
-      and (number > without_repeats or not earlier.has(own)) {
-    result.visible == own
-  }
+  claim if @own_square(seed, number) is some(own) and not earlier.has(own) { result.visible == own }
 
   // If it gets another, that isn't a later question's own.
   claim if @own_square(seed, number) != result.visible {
@@ -132,8 +126,7 @@ pub fn Request.question(self, seed: Int, number: Int, earlier: [Visible]) -> Que
   }
 
   Made { question, is_mended } = @make(seed, number, [])
-  is_kept = not is_mended and not earlier.has(question.visible)
-  if is_kept or number > without_repeats { return question }
+  if not is_mended and not earlier.has(question.visible) { return question }
 
   // The later questions count even if they weren't asked for, or asking for more would change this
   // one.
@@ -149,30 +142,37 @@ pub fn Request.question(self, seed: Int, number: Int, earlier: [Visible]) -> Que
   @make(seed, number, taken).question
 }
 
-// Whether a set begins with these squares, when each question is given the ones before it.
-spec fn Request.begins_with(self, seed: Int, squares: [Visible]) -> Bool {
-  last = squares.last() else return true
-  earlier = squares[..squares.size - 1]
-  @begins_with(seed, earlier)
-    and @question(seed, squares.size, earlier) returns _
-    and @question(seed, squares.size, earlier).visible == last
-}
+// The questions that a request makes from one seed. `opening` has the first 200. They're made
+// together, whichever are wanted, since the square that one gets depends on the others.
+pub type LooseSet { pub readonly request: Request, seed: Int, pub readonly opening: List<Question> }
+  claim @opening.size == without_repeats
+  claim every question in @opening { @request.is_met_by(question.rules) }
+  claim every i in 0..@opening.size, j in 0..i { @opening[i].visible != @opening[j].visible }
 
-// Whether these are the squares of the set's questions before this one, as far as the 200th.
-pub spec fn Request.leads_up_to(self, seed: Int, number: Int, squares: [Visible]) -> Bool {
-  squares.size == min(number - 1, without_repeats) and @begins_with(seed, squares)
-}
+pub fn Request.set(self, seed: Int) -> LooseSet uses nothing {
+  claim terminates
+  claim result.request == self and result.seed == seed
 
-// Returns the `earlier` that a question needs. They're made again, since which square a question
-// gets depends on those before it. That's never more than 200, however high the number is.
-pub fn Request.squares_before(self, seed: Int, number: Int) -> List<Visible> uses nothing {
-  require number >= 1
-  claim @leads_up_to(seed, number, result)
-
-  var squares = List<Visible>()
-  for earlier in 1..min(number, without_repeats + 1) {
-    squares.push(@question(seed, earlier, squares).visible)
+  var opening = List<Question>()
+  for i in 0..without_repeats {
+    opening.push(@question(seed, i + 1, opening.map(question => question.visible)))
   }
 
-  squares
+  LooseSet { request: self, seed, opening }
+}
+
+// Returns the question with this number, counting from 1.
+pub fn LooseSet.question(self, number: Int) -> Question uses nothing {
+  require number >= 1
+  claim terminates
+  claim @request.is_met_by(result.rules)
+  claim if number <= without_repeats { result == @opening[number - 1] }
+
+  // A later one keeps its own square, even if that's a repeat.
+  claim if number > without_repeats and @request.own_square(@seed, number) is some(own) {
+    result.visible == own
+  }
+
+  if number <= without_repeats { return @opening[number - 1] }
+  @request.make(@seed, number, []).question
 }

@@ -129,9 +129,11 @@ test "no square comes twice in a set's first 200 questions" (request: Request, s
 }
 
 test "question 200 gets another square if its own is taken, but question 201 doesn't" {
-  number = each(200, 201)
-  alone = three_increases.question(7, number, [])
-  after = three_increases.question(7, number, [alone.visible])
+  (seed, number) = each((15, 200), (1, 201))
+  set = set_of(three_increases, seed, number)
+  alone = three_increases.make(seed, number, []).question
+  after = set[number - 1]
+  expect set[..number - 1].any(earlier => earlier.visible == alone.visible)
   expect (after.visible == alone.visible) == (number == 201)
   expect (after.choices.panels, after.rules, after.answer)
     == (alone.choices.panels, alone.rules, alone.answer)
@@ -155,24 +157,5 @@ test "of the questions that have had a square, the first in the set keeps it" (s
   for i, question in set_of(three_increases, seed, 200) {
     own = three_increases.own_square(seed, i + 1) else continue
     expect (question.visible == own) == seen.add(own)
-  }
-}
-
-test "the squares before a question are those of a run from 1, as far as the 200th" {
-  squares = set_of(three_increases, 49, 260).map(question => question.visible)
-  (number, count) = each((1, 0), (2, 1), (92, 91), (200, 199), (201, 200), (1_000_000, 200))
-  expect three_increases.squares_before(49, number) == squares[..count]
-}
-
-test "a question is the same when it's made without going through its set" (
-  request: Request,
-  seed: Int,
-  skipped: u8,
-) {
-  set_time_limit(120s)
-  number = Int(skipped) + 1
-  for asked in [request, three_increases] {
-    expect asked.question(seed, number, asked.squares_before(seed, number))
-      == set_of(asked, seed, number)[skipped]
   }
 }

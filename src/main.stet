@@ -8,7 +8,7 @@ import system
 import ./booklet
 import ./choices { letter }
 import ./key
-import ./levels { BasicPattern, Level, Request, without_repeats }
+import ./levels { BasicPattern, Level, LooseSet, Request }
 import ./mixes { Mix }
 import ./paper_key
 import ./papers { Paper }
@@ -54,25 +54,22 @@ fn save_loose(options: Options) {
   // A sheet and its key are drawn from one question, and the sheet from just what a student may
   // see.
   claim before saving.save_pair(_, name, kind, page, key_page) {
-    last Request.question returned question
+    last LooseSet.question returned question
       and kind == :loose
       and page == sheet.draw(name, question.visible, question.choices)
       and key_page == key.draw(name, question)
   }
 
-  // A question depends on just its name and the rules that were asked for, and not on how many.
+  // A question depends on just its name and the rules that were asked for, and not on how many or
+  // on where the run starts.
   claim before saving.save_pair(_, name, _, _, _) {
-    last Request.question(asked, from_seed, nth, _) returned _
+    last Request.set(asked, from_seed) returned made
+      and last LooseSet.question(source, nth) returned _
+      and source == made
       and name == "{from_seed}-{nth.zero_pad(3)}"
       and (options.seed is none or options.seed == from_seed)
       and (asked.level, asked.shape, asked.count, asked.shading)
         == (options.level else :medium, options.shape, options.count, options.shading)
-  }
-
-  // It's also given the squares of the questions before it, even those that this run skipped.
-  claim before saving.save_pair(_, _, _, _, _) {
-    last Request.question(asked, from_seed, nth, given) returned _
-      and asked.leads_up_to(from_seed, nth, given)
   }
 
   // No two of the first 200 sheets show the same square.
@@ -84,14 +81,14 @@ fn save_loose(options: Options) {
   // A printed line has the name that was just saved, and that question's answer.
   claim before Console.print(line) {
     last saving.save_pair(_, name, _, _, _) returned _
-      and last Request.question returned question
+      and last LooseSet.question returned question
       and line == "{name} {letter(question.answer)}"
   }
 
   // The questions are numbered on from the one that was asked for, and each is printed before the
   // next is saved. There are never too many, and it only succeeds if all were saved and printed.
   claim before saving.save_pair(_, _, _, _, _) {
-    last Request.question(_, _, nth, _) returned _
+    last LooseSet.question(_, nth) returned _
       and nth == (options.from else 1) + saving.save_pair.calls.size
       and Console.print.calls.size == saving.save_pair.calls.size
       and saving.save_pair.calls.size < (options.questions else 1)
@@ -113,19 +110,17 @@ fn save_loose(options: Options) {
 
   io.make_folders(folder)
   first = options.from else 1
-  var squares = request.squares_before(seed, first)
+  set = request.set(seed)
 
   // This counts the questions, since the largest -n would make the last one's number overflow.
   for done in 0..(options.questions else 1) {
     invariant saving.save_pair.calls.size == done and Console.print.calls.size == done
-    invariant request.leads_up_to(seed, first + done, squares)
-    invariant first + done > without_repeats + 1
-      or every sheet.draw(_, shown, _) returned _ { squares.has(shown) }
+    invariant first + done > 201 or every sheet.draw(_, shown, _) returned _ {
+      any i in 0..first + done - 1 { set.opening[i].visible == shown }
+    }
 
     number = first + done
-    question = request.question(seed, number, squares)
-    if number <= without_repeats { squares.push(question.visible) }
-
+    question = set.question(number)
     name = "{seed}-{number.zero_pad(3)}"
     page = sheet.draw(name, question.visible, question.choices)
     saving.save_pair(folder, name, :loose, page, key.draw(name, question))

@@ -1,7 +1,6 @@
 // Sets of questions for tests, made as the command makes them.
 import ./levels { Request }
 import ./questions { Question }
-import ./rules { Visible }
 
 pub const three_increases = Request {
   level: :medium,
@@ -11,12 +10,6 @@ pub const three_increases = Request {
 }
 
 pub fn set_of(request: Request, seed: Int, count: Size) -> List<Question> {
-  var set = List<Question>(), squares = List<Visible>()
-  for number in 1..=count {
-    question = request.question(seed, number, squares)
-    if number <= 200 { squares.push(question.visible) }
-    set.push(question)
-  }
-
-  set
+  set = request.set(seed)
+  List.filled_by(count, i => set.question(i + 1))
 }
