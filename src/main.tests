@@ -261,12 +261,46 @@ const same_column_totals = OldSheet {
   checksum: 0xc2a02108,
 }
 
+// The counts are 2 5 7, 2 1 3 and 3 6. In each row, the second plus two leads to C.
+const second_plus_two = OldSheet {
+  request: medium,
+  seed: 7,
+  number: 1,
+  visible: square(
+    [4, 5, 6, 3, 4, 5, 3, 4],
+    :count,
+    [2, 5, 7, 2, 1, 3, 3, 6],
+    [1, 2, 3, 2, 3, 4, 0, 1],
+  ),
+  checksum: 0x511b38c1,
+}
+
+// In each column, the first count plus one leads to the choices with 4 figures.
+const first_plus_one = OldSheet {
+  request: medium,
+  seed: 7,
+  number: 409,
+  visible: square(
+    [5, 4, 3, 6, 5, 4, 5, 4],
+    :count,
+    [1, 2, 3, 5, 4, 9, 2, 3],
+    [0, 1, 2, 1, 2, 3, 2, 3],
+  ),
+  checksum: 0x831ed5c3,
+}
+
 test "a question with a second answer gets another square, and its old sheet is refused"
     with scenarios {
-  (before, answer) =
-    each((same_totals, "G"), (own_steps, "C"), (same_steps, "D"), (same_column_totals, "F"))
-  options = "--seed {before.seed} --level {before.request.level.name}"
-  name = "{before.seed}-001"
+  (before, answer) = each(
+    (same_totals, "G"),
+    (own_steps, "C"),
+    (same_steps, "D"),
+    (same_column_totals, "F"),
+    (second_plus_two, "D"),
+    (first_plus_one, "B"),
+  )
+  options = "--seed {before.seed} --level {before.request.level.name} --from {before.number}"
+  name = "{before.seed}-{before.number.zero_pad(3)}"
   with_tool(() => {
     svg = before.plant()
     expect run_command("out {options}")
@@ -302,6 +336,56 @@ test "a square stays if another reading of its counts leads to no choice" with s
     _ = before.plant()
     expect run_command("out -n 3 --seed 7")
       == CommandResult { stdout: "7-001 D\n7-002 C\n7-003 B\n" }
+  })
+}
+
+test "a square stays unless a reading that's tried on it leads to a wrong choice" with scenarios {
+  // Both whole rows end in a hexagon, which isn't checked.
+  same_ends = OldSheet {
+    request: medium,
+    seed: 7,
+    number: 5,
+    visible: square(
+      [4, 5, 6, 4, 5, 6, 3, 4],
+      :count,
+      [3, 2, 5, 4, 3, 7, 4, 1],
+      [2, 2, 2, 3, 3, 3, 1, 1],
+    ),
+    checksum: 0x8b12dd4a,
+  }
+
+  // The second count plus one leads to a wrong choice, but the rule is about places.
+  overlay = OldSheet {
+    request: medium,
+    seed: 7,
+    number: 110,
+    visible: square(
+      [6, 5, 4, 5, 4, 3, 5, 4],
+      :places,
+      [66, 80, 82, 50, 86, 118, 38, 10],
+      [4, 3, 2, 2, 1, 0, 3, 2],
+    ),
+    checksum: 0xd99bd3a3,
+  }
+
+  // The second count plus two leads to the answer.
+  increase = OldSheet {
+    request: medium,
+    seed: 7,
+    number: 408,
+    visible: square(
+      [5, 4, 3, 4, 3, 5, 3, 5],
+      :count,
+      [5, 7, 9, 2, 4, 6, 3, 5],
+      [2, 2, 2, 1, 1, 1, 4, 4],
+    ),
+    checksum: 0x327726cc,
+  }
+
+  (before, answer) = each((same_ends, "C"), (overlay, "C"), (increase, "A"))
+  with_tool(() => {
+    _ = before.plant()
+    expect letters("out --seed 7 --from {before.number}") == answer
   })
 }
 
