@@ -3,7 +3,7 @@ part proofs/questions
 
 import ./choices { ChoiceIndex, Choices, alike }
 import ./panels { Feature, Panel }
-import ./readings { Reading, fits }
+import ./readings { Edition, Reading, fits }
 import ./rules { Direction, Pattern, Rule, Visible, applies, obeys }
 
 // `rules` are the ones that the key states.
@@ -28,7 +28,10 @@ pub type Question {
     }
   }
   // No other reading of the counts leads to a choice, unless that has the answer's count.
-  claim is_beyond_argument(@visible, @choices.panels, @choices.panels[@answer])
+  claim every edition: Edition {
+    Draft { visible: @visible, choices: @choices, rules: @rules, answer: @answer }
+      .is_beyond_argument(edition)
+  }
   // The answer obeys the stated rules, and no other choice does.
   claim every choice in 0..8 {
     obeys_all(@rules, @visible, @choices.panels[choice]) == (choice == @answer)
@@ -45,11 +48,14 @@ pub type Question {
   // Nor does it help to count only some features, or to give some more weight than others.
   claim has_match(@visible, @choices.panels, @choices.panels[@answer])
 
-spec fn is_beyond_argument(visible: Visible, panels: [Panel; 8], answer: Panel) -> Bool {
+// Whether none of the readings that an edition added leads to a wrong choice.
+pub spec fn Draft.is_beyond_argument(self, edition: Edition) -> Bool {
   every reading: Reading, direction: Direction {
-    every panel in panels {
-      if fits(reading, direction, visible, panel.value(:count)) {
-        panel.value(:count) == answer.value(:count)
+    every panel in @choices.panels {
+      if reading.edition == edition
+          and reading.is_tried(@rules)
+          and fits(reading, direction, @visible, panel.value(:count)) {
+        panel.value(:count) == @choices.panels[@answer].value(:count)
       }
     }
   }
@@ -148,15 +154,17 @@ fn rival_rule(visible: Visible, answer: Panel) -> Rule? {
   none
 }
 
-// Whether a reading of the counts gives one that some choice has, but the answer doesn't.
-fn is_arguable(visible: Visible, panels: [Panel; 8], answer: Panel) -> Bool {
-  claim result == not is_beyond_argument(visible, panels, answer)
+// Whether one of an edition's readings gives a count that some choice has, but the answer doesn't.
+fn Draft.is_arguable(self, edition: Edition) -> Bool {
+  claim result == not @is_beyond_argument(edition)
 
+  panels = @choices.panels
   for reading in Reading.all {
+    if reading.edition != edition or not reading.is_tried(@rules) { continue }
     for direction in Direction.all {
-      count = reading.predict(direction, visible) else continue
-      if count != answer.value(:count) and panels.any(panel => panel.value(:count) == count) {
-        prove fits(reading, direction, visible, count)
+      count = reading.predict(direction, @visible) else continue
+      if count != panels[@answer].value(:count) and panels.any(panel => panel.value(:count) == count) {
+        prove fits(reading, direction, @visible, count)
         return true
       }
     }
@@ -196,7 +204,7 @@ pub fn Draft.check(self) -> Question {
   // A sound draft is never discarded. The tests that a square is always found rely on this.
   claim if is_unambiguous(@visible, @choices.panels[@answer])
       and has_match(@visible, @choices.panels, @choices.panels[@answer])
-      and is_beyond_argument(@visible, @choices.panels, @choices.panels[@answer])
+      and @is_beyond_argument(:first)
       and every choice in 0..8 {
         obeys_all(@rules, @visible, @choices.panels[choice]) == (choice == @answer)
       } {
@@ -207,7 +215,7 @@ pub fn Draft.check(self) -> Question {
   claim if fails :arguable {
     is_unambiguous(@visible, @choices.panels[@answer])
       and has_match(@visible, @choices.panels, @choices.panels[@answer])
-      and not is_beyond_argument(@visible, @choices.panels, @choices.panels[@answer])
+      and not @is_beyond_argument(:first)
   }
 
   panels = @choices.panels
@@ -220,7 +228,7 @@ pub fn Draft.check(self) -> Question {
   }
 
   if is_gameable(@visible, @choices, @answer) { fail Flaw.gameable }
-  if is_arguable(@visible, panels, answer) { fail Flaw.arguable }
+  if @is_arguable(:first) { fail Flaw.arguable }
 
   Question { visible: @visible, choices: @choices, rules: @rules, answer: @answer }
 }

@@ -142,13 +142,21 @@ READINGS = {
     "the same two steps": lambda lines: len({(b - a, c - b) for a, b, c in lines}) == 1,
 }
 
+# These are only tried where the key has a rule about their feature.
+OWN_READINGS = {
+    "count": {
+        "the first plus a fixed number": lambda lines: len({c - a for a, _, c in lines}) == 1,
+        "the second plus a fixed number": lambda lines: len({c - b for _, b, c in lines}) == 1,
+    },
+}
 
-def check_no_second_answer(visible, choices, answer):
-    """Puts each wrong count in the gap, and sees whether a student could argue for it."""
-    for count in {choice["count"] for choice in choices} - {answer["count"]}:
-        counts = [panel["count"] for panel in visible] + [count]
-        for direction, (words, holds) in product(LINES, READINGS.items()):
-            assert not holds(lines_of(counts, direction)), f"with {count}, every {direction} has {words}"
+
+def check_no_second_answer(visible, choices, answer, feature, readings):
+    """Puts each wrong value in the gap, and sees whether a student could argue for it."""
+    for value in {choice[feature] for choice in choices} - {answer[feature]}:
+        values = [panel[feature] for panel in visible] + [value]
+        for direction, (words, holds) in product(LINES, readings.items()):
+            assert not holds(lines_of(values, direction)), f"with {value}, every {direction} has {words}"
 
 
 def favorites(choices, among, features):
@@ -297,11 +305,13 @@ def check_question(sheet, key, printed):
 
     letter = solve(visible, choices)
     assert letter == printed
-    check_no_second_answer(visible, choices.values(), choices[letter])
+    check_no_second_answer(visible, choices.values(), choices[letter], "count", READINGS)
     for features in TALLIES:
         assert favorites(choices, choices.values(), features) == set(choices)
         assert favorites(choices, visible, features) != {letter}, features
     stated = check_key(key, visible, choices, letter)
+    for feature in stated.keys() & OWN_READINGS.keys():
+        check_no_second_answer(visible, choices.values(), choices[letter], feature, OWN_READINGS[feature])
     check_fairness(visible, choices.values(), choices[letter], stated)
     return tuple(tuple(panel.values()) for panel in visible), stated.values()
 
