@@ -7,8 +7,8 @@ None.
 A paper is a set of its own, so all of these hold for it too.
 
 1. No question has two defensible answers: every known rule that fits the visible panels, along the
-   rows or down the columns, predicts the same missing panel. Nor does any of README.md's three
-   other readings of the counts fit them and give a count that a choice has but the answer doesn't.
+   rows or down the columns, predicts the same missing panel. Nor does any reading that README.md
+   lists as checked fit them and give a count that a choice has but the answer doesn't.
 2. Exactly one choice is right, and each of the others breaks a rule that the key states.
 3. Picking the choice with the most common features never singles out the answer, whether they're
    counted among the choices or among the eight visible panels. That holds for shape, count and

@@ -11,7 +11,7 @@ fn sample(seed: Int) -> Question {
     Rule { feature: :shape, pattern: :one_of_each, direction: :rows },
     Rule { feature: :places, pattern: :overlay, direction: :columns },
     Rule { feature: :shading, pattern: :increase, direction: :rows },
-  ]).question
+  ]).revise()
 }
 
 test "the key names the answer, states three rules and judges every choice" (seed: Int) {

@@ -95,38 +95,44 @@ fn Request.make(self, seed: Int, number: Int, taken: [Visible]) -> Made {
   maker.make(edit rng, plan, taken)
 }
 
-// Returns the square that a question has always had, unless that has a second answer.
+// Returns the square that a question had before any reading was tried, unless the first edition
+// found a second answer in it.
 fn Request.own_square(self, seed: Int, number: Int) -> Visible? {
   made = @make(seed, number, [])
-  if made.is_mended { none } else { made.question.visible }
+  if made.is_mended { none } else { made.draft.visible }
 }
 
 // A set's first 200 questions all have different squares. After that, one may repeat.
 pub const without_repeats = 200
 
-// Returns one of the first 200 questions. `earlier` has the squares of those before it.
-fn Request.question(self, seed: Int, number: Int, earlier: [Visible]) -> Question {
+// Returns one of the first 200 questions, as the first edition had it. `earlier` has that edition's
+// squares for those before it.
+fn Request.make_in_set(self, seed: Int, number: Int, earlier: [Visible]) -> Made {
   claim terminates
-  claim @is_met_by(result.rules)
-  claim not earlier.has(result.visible)
+  claim @is_met_by(result.draft.rules)
+  claim not earlier.has(result.draft.visible)
 
   // It keeps its own square, unless that would be a repeat.
-  claim if @own_square(seed, number) is some(own) and not earlier.has(own) { result.visible == own }
+  claim if @own_square(seed, number) is some(own) and not earlier.has(own) {
+    result.draft.visible == own
+  }
 
   // If it gets another, that isn't a later question's own.
-  claim if @own_square(seed, number) != result.visible {
-    every later in number + 1..without_repeats + 1 { @own_square(seed, later) != result.visible }
+  claim if @own_square(seed, number) != result.draft.visible {
+    every later in number + 1..without_repeats + 1 {
+      @own_square(seed, later) != result.draft.visible
+    }
   }
 
   // Whichever square it gets, it has the same choices, rules and letter.
   claim {
-    alone = @make(seed, number, []).question
-    (result.choices.panels, result.rules, result.answer)
+    alone = @make(seed, number, []).draft
+    (result.draft.choices.panels, result.draft.rules, result.draft.answer)
       == (alone.choices.panels, alone.rules, alone.answer)
   }
 
-  Made { question, is_mended } = @make(seed, number, [])
-  if not is_mended and not earlier.has(question.visible) { return question }
+  made = @make(seed, number, [])
+  if not made.is_mended and not earlier.has(made.draft.visible) { return made }
 
   // The later questions count even if they weren't asked for, or asking for more would change this
   // one.
@@ -139,7 +145,21 @@ fn Request.question(self, seed: Int, number: Int, earlier: [Visible]) -> Questio
     if @own_square(seed, later) is some(square) { taken.push(square) }
   }
 
-  @make(seed, number, taken).question
+  @make(seed, number, taken)
+}
+
+// Returns the first 200 questions as they were before the second edition's readings.
+fn Request.first_edition(self, seed: Int) -> List<Made> {
+  claim result.size == without_repeats
+  claim every made in result { @is_met_by(made.draft.rules) }
+  claim every i in 0..result.size, j in 0..i { result[i].draft.visible != result[j].draft.visible }
+
+  var set = List<Made>()
+  for i in 0..without_repeats {
+    set.push(@make_in_set(seed, i + 1, set.map(made => made.draft.visible)))
+  }
+
+  set
 }
 
 // The questions that a request makes from one seed. `opening` has the first 200. They're made
@@ -152,13 +172,9 @@ pub type LooseSet { pub readonly request: Request, seed: Int, pub readonly openi
 pub fn Request.set(self, seed: Int) -> LooseSet uses nothing {
   claim terminates
   claim result.request == self and result.seed == seed
+  claim every i, made in @first_edition(seed) { made.is_revised_as(result.opening[i]) }
 
-  var opening = List<Question>()
-  for i in 0..without_repeats {
-    opening.push(@question(seed, i + 1, opening.map(question => question.visible)))
-  }
-
-  LooseSet { request: self, seed, opening }
+  LooseSet { request: self, seed, opening: maker.revise_all(@first_edition(seed)) }
 }
 
 // Returns the question with this number, counting from 1.
@@ -168,11 +184,9 @@ pub fn LooseSet.question(self, number: Int) -> Question uses nothing {
   claim @request.is_met_by(result.rules)
   claim if number <= without_repeats { result == @opening[number - 1] }
 
-  // A later one keeps its own square, even if that's a repeat.
-  claim if number > without_repeats and @request.own_square(@seed, number) is some(own) {
-    result.visible == own
-  }
+  // A later one pays no heed to the others, so it may be a repeat.
+  claim if number > without_repeats { @request.make(@seed, number, []).is_revised_as(result) }
 
   if number <= without_repeats { return @opening[number - 1] }
-  @request.make(@seed, number, []).question
+  @request.make(@seed, number, []).revise()
 }

@@ -1,4 +1,7 @@
 // Makes a question for a plan of three rules.
+//
+// That takes two passes. `make` finds the square that the first edition had, which tutors may have
+// handed out. `revise` then replaces it, but only if a newer reading leads to a wrong choice.
 import random { Rng }
 import ./choices { ChoiceIndex, Choices }
 import ./panels { Panel, Value }
@@ -9,9 +12,12 @@ import ./tracks
 // A rule for the shape, one for the count or the places, and one for the shading.
 pub type Plan = [Rule; 3]
 
-// `is_mended` says that an earlier draft was discarded only because another reading of its counts
-// led to a wrong choice. Tutors may have that draft's sheet, from before the readings were tried.
-pub data Made { question: Question, is_mended: Bool }
+// A question as the first edition had it. `rng` is where the search for its square stopped.
+//
+// `is_mended` says that an earlier draft was discarded only because one of that edition's readings
+// led to a wrong choice. Tutors may have that draft's sheet, from before any reading was tried.
+pub type Made { pub readonly draft: Draft, pub readonly is_mended: Bool, rng: Rng }
+  claim @draft.is_sound() and @draft.is_beyond_argument(:first)
 
 // The three rules of a plan overwrite all of this.
 const blank = Panel { shape: :circle, places: 0, shading: :white }
@@ -76,26 +82,29 @@ fn lead_to(
 ) -> Made {
   // A discarded draft doesn't deal or draw again, or the answers whose squares are easier to make
   // would turn up more often.
-  claim result.question.choices.panels == dealt.panels and result.question.answer == answer
-  claim result.question.rules == plan
-  claim not taken.has(result.question.visible)
-  claim result.is_mended == Draft.check failed :arguable
+  claim result.draft.choices.panels == dealt.panels and result.draft.answer == answer
+  claim result.draft.rules == plan
+  claim not taken.has(result.draft.visible)
+  claim result.is_mended == Draft.check failed :arguable(:first)
 
   var is_mended = false
   for _ in 0..max_drafts {
     visible = invent_square(edit rng, plan, dealt, dealt.panels[answer])
     if is_in_lockstep(plan, visible) or taken.has(visible) { continue }
-    question = Draft { visible, choices: dealt, rules: plan, answer }.check() catch flaw {
+    draft = Draft { visible, choices: dealt, rules: plan, answer }
+    _ = draft.check() catch flaw {
       match flaw {
-        :ambiguous(_) | :gameable => {}
-        :arguable => is_mended = true
+        :ambiguous(_) | :gameable => continue
+        :arguable(:first) => {
+          is_mended = true
+          continue
+        }
+        :arguable(:second) => {}  // That's left to `revise`.
         :not_one_right => panic("the square was made to lead to the answer")
       }
-
-      continue
     }
 
-    return Made { question, is_mended }
+    return Made { draft, is_mended, rng }
   }
 
   panic("every square that leads to this answer is discarded")
@@ -105,17 +114,70 @@ fn lead_to(
 // to lead to it. So nothing about the choices says which is right.
 pub fn make(edit rng: Rng, plan: Plan, taken: [Visible] = []) -> Made {
   claim terminates
-  claim result.question.rules == plan
-  claim not taken.has(result.question.visible)
+  claim result.draft.rules == plan
+  claim not taken.has(result.draft.visible)
 
-  // There's one deal and one search, whose question is returned whatever it looks like.
+  // There's one deal and one search, whose draft is returned whatever it looks like.
   claim deal_choices.calls.size == 1 and lead_to.calls.size == 1
   claim last deal_choices returned offered
     and last lead_to(_, _, _, drawn, _) returned _
-    and result.question.choices.panels == offered.panels
-    and result.question.answer == drawn
+    and result.draft.choices.panels == offered.panels
+    and result.draft.answer == drawn
 
   dealt = deal_choices(edit rng, plan)
   answer = rng.below(8)
   lead_to(edit rng, plan, dealt, answer, taken)
+}
+
+// Whether a question is this one, with another square just if a newer reading calls for that.
+pub spec fn Made.is_revised_as(self, question: Question) -> Bool {
+  question.choices.panels == @draft.choices.panels
+    and question.rules == @draft.rules
+    and question.answer == @draft.answer
+    and (question.visible == @draft.visible) == @draft.is_beyond_argument(:second)
+}
+
+// If the question needs another square, this carries on the search for one that isn't taken.
+pub fn Made.revise(self, taken: [Visible] = []) -> Question {
+  claim terminates
+  claim @is_revised_as(result)
+  claim result.visible == @draft.visible or not taken.has(result.visible)
+
+  var rng = @rng, draft = @draft
+  for _ in 0..max_drafts {
+    return draft.check() catch _ {
+      draft = lead_to(edit rng, @draft.rules, @draft.choices, @draft.answer, taken).draft
+      continue
+    }
+  }
+
+  panic("every square that leads to this answer has a second answer")
+}
+
+// Revises questions whose squares all differ. One that gets another square takes nobody else's.
+pub fn revise_all(set: [Made]) -> List<Question> {
+  proved require every i in 0..set.size, j in 0..i { set[i].draft.visible != set[j].draft.visible }
+  claim result.size == set.size
+  claim every i, question in result { set[i].is_revised_as(question) }
+  claim every i in 0..result.size, j in 0..i { result[i].visible != result[j].visible }
+
+  var taken = set.map(made => made.draft.visible), revised = List<Question>()
+  for at, made in set {
+    invariant revised.size == at
+    invariant every other in set { taken.has(other.draft.visible) }
+    invariant every i in 0..at {
+      set[i].is_revised_as(revised[i]) and taken.has(revised[i].visible)
+    }
+
+    invariant every i in 0..at, j in 0..i { revised[i].visible != revised[j].visible }
+    invariant every i in 0..at, later in at..set.size {
+      revised[i].visible != set[later].draft.visible
+    }
+
+    question = made.revise(taken)
+    taken.push(question.visible)
+    revised.push(question)
+  }
+
+  revised
 }

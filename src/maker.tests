@@ -18,7 +18,7 @@ fn simple_pattern() -> Pattern { each(Pattern.same, :one_of_each, :increase, :de
 test "every mix of rules makes a question" {
   rules = plan(simple_pattern(), each(Pattern.all), simple_pattern(), each(Direction.all))
   var rng = random.new(7)
-  question = make(edit rng, rules).question
+  question = make(edit rng, rules).revise()
   for rule in rules {
     expect rule.predict(question.visible) == question.missing_panel().value(rule.feature)
   }
@@ -30,7 +30,7 @@ test "a plan of three steady changes always finds a square" {
   pattern = each(Pattern.increase, :decrease)
   var rng = random.new(7)
   rules = plan(pattern, pattern, pattern, :rows)
-  for _ in 0..300 { expect make(edit rng, rules).question.rules == rules }
+  for _ in 0..300 { expect make(edit rng, rules).revise().rules == rules }
 }
 
 // A rule, with the answer's value of its feature and the other value that the choices offer.
@@ -59,7 +59,8 @@ fn is_clear(offer: Offer, values: [Value; 8]) -> Bool {
   wrong_count = blank.having(feature, offer.decoy).value(:count)
   is_arguable = wrong_count != answer.value(:count)
     and Reading.all.any(
-      reading => Direction.all.any(direction => reading.predict(direction, visible) == wrong_count)
+      reading => reading.is_tried([offer.rule])
+        and Direction.all.any(direction => reading.predict(direction, visible) == wrong_count)
     )
   if is_arguable { return false }
 
@@ -128,7 +129,7 @@ fn square_for(edit rng: Rng, offers: [Offer; 3], taken: [Visible]) -> Visible {
     dealt,
     answer,
     taken,
-  ).question
+  ).revise()
   expect question.missing_panel() == right
   question.visible
 }
@@ -199,7 +200,7 @@ test "guessing from the choices alone does no better than chance" {
   rules = plan(:increase, each(Pattern.increase, :sum, :difference, :overlay), :decrease, :rows)
   var rng = random.new(7), by_letter = [0; 8], by_rank = [0; 8]
   for _ in 0..4000 {
-    question = make(edit rng, rules).question
+    question = make(edit rng, rules).revise()
     by_letter[question.answer] += 1
 
     // This covers "most figures, most corners and darkest", and each of its opposites.
@@ -215,7 +216,7 @@ test "guessing from the choices alone does no better than chance" {
 
 test "when shape and shading are both one of each, a shape doesn't tell its shading" (seed: Int) {
   var rng = random.new(seed)
-  question = make(edit rng, plan(:one_of_each, :one_of_each, :one_of_each, :rows)).question
+  question = make(edit rng, plan(:one_of_each, :one_of_each, :one_of_each, :rows)).revise()
   expect Set.of(question.visible.map(panel => (panel.shape, panel.shading))).size == 8
 }
 
@@ -223,7 +224,7 @@ test "when shape and shading are both one of each, a shape doesn't tell its shad
 fn win_rate(rules: Plan, score: fn(Visible, Panel) -> Int) -> F64 {
   var rng = random.new(7), wins = 0.0
   for _ in 0..500 {
-    question = make(edit rng, rules).question
+    question = make(edit rng, rules).revise()
     scores = question.choices.panels.map(panel => score(question.visible, panel))
     mine = scores[question.answer]
     if scores.max() == mine { wins += 1.0 / F64(scores.count(other => other == mine)) }

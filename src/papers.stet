@@ -2,7 +2,7 @@
 import random { Rng }
 import xxh
 import ./levels { BasicPattern, Level, Request, count_patterns }
-import ./maker
+import ./maker { Made }
 import ./mixes { Mix }
 import ./questions { Question }
 import ./rules { Pattern, Visible }
@@ -68,13 +68,24 @@ fn Paper.request(self, number: Int) -> Request {
   Request { level, shape: @shape, count, shading: @shading }
 }
 
-fn Paper.question(self, number: Int, earlier: [Visible]) -> Question {
-  claim @request(number).is_met_by(result.rules)
-  claim not earlier.has(result.visible)
+fn Paper.make(self, number: Int, earlier: [Visible]) -> Made {
+  claim @request(number).is_met_by(result.draft.rules)
+  claim not earlier.has(result.draft.visible)
 
   var rng = @stream("question {number}")
   plan = @request(number).plan(edit rng)
-  maker.make(edit rng, plan, earlier).question
+  maker.make(edit rng, plan, earlier)
+}
+
+// Returns the questions as they were before the second edition's readings.
+fn Paper.first_edition(self) -> List<Made> {
+  claim result.size == @mix.total()
+  claim every i, made in result { @request(i + 1).is_met_by(made.draft.rules) }
+  claim every i in 0..result.size, j in 0..i { result[i].draft.visible != result[j].draft.visible }
+
+  var set = List<Made>()
+  for i in 0..@mix.total() { set.push(@make(i + 1, set.map(made => made.draft.visible))) }
+  set
 }
 
 // Returns the questions in the order of their numbers.
@@ -86,10 +97,8 @@ pub fn Paper.questions(self) -> List<Question> uses nothing {
   // No square comes twice, even across levels.
   claim every i in 0..result.size, j in 0..i { result[i].visible != result[j].visible }
 
-  var made = List<Question>()
-  for i in 0..@mix.total() {
-    made.push(@question(i + 1, made.map(question => question.visible)))
-  }
+  // A paper that's been handed out only changes where it had a second answer.
+  claim every i, made in @first_edition() { made.is_revised_as(result[i]) }
 
-  made
+  maker.revise_all(@first_edition())
 }

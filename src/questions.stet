@@ -10,10 +10,10 @@ import ./rules { Direction, Pattern, Rule, Visible, applies, obeys }
 pub data Draft { visible: Visible, choices: Choices, rules: [Rule; 3], answer: ChoiceIndex }
 
 pub type Flaw =
-  | ambiguous(Rule)  // This rule fits the visible panels too, and predicts something else.
-  | not_one_right    // The stated rules don't pick out the answer, and only the answer.
-  | gameable         // The answer looks more like the visible panels than any other choice does.
-  | arguable         // Another reading of the counts leads to a wrong choice, and that's all.
+  | ambiguous(Rule)    // This rule fits the visible panels too, and predicts something else.
+  | not_one_right      // The stated rules don't pick out the answer, and only the answer.
+  | gameable           // The answer looks more like the visible panels than any other choice does.
+  | arguable(Edition)  // One of this edition's readings leads to a wrong choice.
 
 pub type Question {
   pub readonly visible: Visible,
@@ -29,8 +29,12 @@ pub type Question {
   }
   // No other reading of the counts leads to a choice, unless that has the answer's count.
   claim every edition: Edition {
-    Draft { visible: @visible, choices: @choices, rules: @rules, answer: @answer }
-      .is_beyond_argument(edition)
+    Draft {
+      visible: @visible,
+      choices: @choices,
+      rules: @rules,
+      answer: @answer,
+    }.is_beyond_argument(edition)
   }
   // The answer obeys the stated rules, and no other choice does.
   claim every choice in 0..8 {
@@ -163,7 +167,8 @@ fn Draft.is_arguable(self, edition: Edition) -> Bool {
     if reading.edition != edition or not reading.is_tried(@rules) { continue }
     for direction in Direction.all {
       count = reading.predict(direction, @visible) else continue
-      if count != panels[@answer].value(:count) and panels.any(panel => panel.value(:count) == count) {
+      if count != panels[@answer].value(:count)
+          and panels.any(panel => panel.value(:count) == count) {
         prove fits(reading, direction, @visible, count)
         return true
       }
@@ -192,6 +197,15 @@ fn is_gameable(visible: Visible, offered: Choices, answer: ChoiceIndex) -> Bool 
   Tally.all.any(tally => stands_out(tally, visible, panels, answer))
 }
 
+// Whether a draft is all that a question has to be, leaving the readings aside.
+pub spec fn Draft.is_sound(self) -> Bool {
+  is_unambiguous(@visible, @choices.panels[@answer])
+    and has_match(@visible, @choices.panels, @choices.panels[@answer])
+    and every choice in 0..8 {
+      obeys_all(@rules, @visible, @choices.panels[choice]) == (choice == @answer)
+    }
+}
+
 // This is the only way to make a Question.
 pub fn Draft.check(self) -> Question {
   claim if succeeds {
@@ -201,21 +215,14 @@ pub fn Draft.check(self) -> Question {
       and result.answer == @answer
   }
 
-  // A sound draft is never discarded. The tests that a square is always found rely on this.
-  claim if is_unambiguous(@visible, @choices.panels[@answer])
-      and has_match(@visible, @choices.panels, @choices.panels[@answer])
-      and @is_beyond_argument(:first)
-      and every choice in 0..8 {
-        obeys_all(@rules, @visible, @choices.panels[choice]) == (choice == @answer)
-      } {
-    succeeds
-  }
+  // A good draft is never discarded. The tests that a square is always found rely on this.
+  claim if @is_sound() and @is_beyond_argument(:first) and @is_beyond_argument(:second) { succeeds }
 
-  // The readings come last, so that `arguable` means a draft that earlier versions kept.
-  claim if fails :arguable {
-    is_unambiguous(@visible, @choices.panels[@answer])
-      and has_match(@visible, @choices.panels, @choices.panels[@answer])
-      and not @is_beyond_argument(:first)
+  // The readings come last, and in order, so that `arguable` means a draft that was kept until that
+  // edition.
+  claim if fails :arguable(:first) { @is_sound() and not @is_beyond_argument(:first) }
+  claim if fails :arguable(:second) {
+    @is_sound() and @is_beyond_argument(:first) and not @is_beyond_argument(:second)
   }
 
   panels = @choices.panels
@@ -228,7 +235,8 @@ pub fn Draft.check(self) -> Question {
   }
 
   if is_gameable(@visible, @choices, @answer) { fail Flaw.gameable }
-  if @is_arguable(:first) { fail Flaw.arguable }
+  if @is_arguable(:first) { fail Flaw.arguable(:first) }
+  if @is_arguable(:second) { fail Flaw.arguable(:second) }
 
   Question { visible: @visible, choices: @choices, rules: @rules, answer: @answer }
 }

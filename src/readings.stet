@@ -14,7 +14,7 @@ pub table Reading   | edition: Edition {
 }
 
 // Whether a reading is tried on a question whose key states these rules.
-pub fn Reading.is_tried(self, stated: [Rule; 3]) -> Bool {
+pub fn Reading.is_tried(self, stated: [Rule]) -> Bool {
   @edition == :first or stated.any(rule => rule.feature == :count)
 }
 
