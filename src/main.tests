@@ -193,10 +193,18 @@ test "other requests keep their letters too, from one version to the next" with 
 // A sheet that an earlier version saved, with its square and the CRC-32 of its file.
 data OldSheet { request: Request, seed: Int, number: Int, visible: Visible, checksum: u32 }
 
+fn OldSheet.name(self) -> Text { "{@seed}-{@number.zero_pad(3)}" }
+
+// The options that ask for just this question, if it names no rule but the count's.
+fn OldSheet.options(self) -> Text {
+  named = @request.count.map(pattern => "--count {pattern.name}") else ""
+  "--seed {@seed} --level {@request.level.name} --from {@number} {named}"
+}
+
 // Puts the sheet in the folder "out", and returns it. It's drawn with the choices that its question
 // has today, so the checksum also shows that they're the same, and in the same order.
 fn OldSheet.plant(self) -> Text {
-  name = "{@seed}-{@number.zero_pad(3)}"
+  name = @name()
   svg = sheet.draw(name, @visible, set_of(@request, @seed, @number)[@number - 1].choices)
   expect crc.crc32(0, svg) == @checksum
   scenarios.write_file("out/{name}-question.svg", svg)
@@ -289,6 +297,36 @@ const first_plus_one = OldSheet {
   checksum: 0x831ed5c3,
 }
 
+const hard_turns = Request { level: :hard, count: :turn }
+
+// In each row, mirroring the first arrangement from left to right leads to E.
+const first_mirrored = OldSheet {
+  request: hard_turns,
+  seed: 87,
+  number: 18,
+  visible: square(
+    [0, 4, 12, 4, 12, 0, 12, 0],
+    :places,
+    [292, 448, 73, 227, 173, 398, 147, 60],
+    [2, 3, 4, 1, 2, 3, 0, 1],
+  ),
+  checksum: 0x34ac9d7c,
+}
+
+// In each column, mirroring the second from top to bottom leads to a wrong choice.
+const second_mirrored = OldSheet {
+  request: hard_turns,
+  seed: 87,
+  number: 330,
+  visible: square(
+    [5, 4, 3, 6, 5, 4, 5, 4],
+    :places,
+    [416, 228, 93, 200, 393, 279, 11, 78],
+    [1, 4, 0, 0, 1, 4, 4, 0],
+  ),
+  checksum: 0xd7245d42,
+}
+
 test "a question with a second answer gets another square, and its old sheet is refused"
     with scenarios {
   (before, answer) = each(
@@ -298,9 +336,11 @@ test "a question with a second answer gets another square, and its old sheet is 
     (same_column_totals, "F"),
     (second_plus_two, "D"),
     (first_plus_one, "B"),
+    (first_mirrored, "D"),
+    (second_mirrored, "H"),
   )
-  options = "--seed {before.seed} --level {before.request.level.name} --from {before.number}"
-  name = "{before.seed}-{before.number.zero_pad(3)}"
+  options = before.options()
+  name = before.name()
   with_tool(() => {
     svg = before.plant()
     expect run_command("out {options}")
@@ -382,10 +422,24 @@ test "a square stays unless a reading that's tried on it leads to a wrong choice
     checksum: 0x327726cc,
   }
 
-  (before, answer) = each((same_ends, "C"), (overlay, "C"), (increase, "A"))
+  // No mirror leads to a wrong choice.
+  turn = OldSheet {
+    request: hard_turns,
+    seed: 87,
+    number: 329,
+    visible: square(
+      [4, 10, 12, 10, 12, 4, 12, 4],
+      :places,
+      [295, 484, 457, 310, 496, 217, 25, 22],
+      [0, 1, 2, 1, 2, 3, 2, 3],
+    ),
+    checksum: 0x1f770aca,
+  }
+
+  (before, answer) = each((same_ends, "C"), (overlay, "C"), (increase, "A"), (turn, "H"))
   with_tool(() => {
     _ = before.plant()
-    expect letters("out --seed 7 --from {before.number}") == answer
+    expect letters("out {before.options()}") == answer
   })
 }
 
