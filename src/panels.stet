@@ -98,3 +98,21 @@ pub fn turned(places: Places) -> Places {
 
   after
 }
+
+pub fn mirrored_across(places: Places) -> Places {
+  // The left and right columns change sides.
+  claim every place in 0..9 {
+    has_place(result, place) == has_place(places, [2, 1, 0, 5, 4, 3, 8, 7, 6][place])
+  }
+
+  ((places & 0b001_001_001) << 2) | (places & 0b010_010_010) | ((places & 0b100_100_100) >> 2)
+}
+
+pub fn mirrored_down(places: Places) -> Places {
+  // The top and bottom rows change ends.
+  claim every place in 0..9 {
+    has_place(result, place) == has_place(places, [6, 7, 8, 3, 4, 5, 0, 1, 2][place])
+  }
+
+  ((places & 0b000_000_111) << 6) | (places & 0b000_111_000) | ((places & 0b111_000_000) >> 6)
+}

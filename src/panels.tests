@@ -18,6 +18,12 @@ test "four turns bring every figure back" {
   for places in 0..512 { expect turned(turned(turned(turned(places)))) == places }
 }
 
+test "the two mirrors together make a half turn" {
+  for places in 0..512 {
+    expect mirrored_down(mirrored_across(places)) == turned(turned(places))
+  }
+}
+
 test "a panel can be given another panel's value of a feature" (panel: Panel, other: Panel) {
   feature = each(Feature.all)
   expect panel.having(feature, other.value(feature)).value(feature) == other.value(feature)

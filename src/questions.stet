@@ -27,7 +27,7 @@ pub type Question {
       missing == @choices.panels[@answer].value(rule.feature)
     }
   }
-  // No other reading of the counts leads to a choice, unless that has the answer's count.
+  // No reading that's tried leads to a choice, unless that has the answer's count or places.
   claim every edition: Edition {
     Draft {
       visible: @visible,
@@ -58,8 +58,8 @@ pub spec fn Draft.is_beyond_argument(self, edition: Edition) -> Bool {
     every panel in @choices.panels {
       if reading.edition == edition
           and reading.is_tried(@rules)
-          and fits(reading, direction, @visible, panel.value(:count)) {
-        panel.value(:count) == @choices.panels[@answer].value(:count)
+          and fits(reading, direction, @visible, panel.value(reading.feature)) {
+        panel.value(reading.feature) == @choices.panels[@answer].value(reading.feature)
       }
     }
   }
@@ -164,6 +164,7 @@ fn Draft.is_arguable(self, edition: Edition) -> Bool {
 
   panels = @choices.panels
   for reading in Reading.all {
+    if reading.feature != :count { continue }
     if reading.edition != edition or not reading.is_tried(@rules) { continue }
     for direction in Direction.all {
       count = reading.predict(direction, @visible) else continue

@@ -1,26 +1,32 @@
-// Other ways that a student may read the counts. They're never asked, and are weaker than the known
-// rules: one only matters if it leads to a wrong choice.
+// Other ways that a student may read the counts or the places. They're never asked, and are weaker
+// than the known rules: one only matters if it leads to a wrong choice.
+import ./panels { Feature, Places, mirrored_across, mirrored_down }
 import ./rules { Direction, Rule, Visible }
 
 // When a reading was added. Tutors have sheets that were only checked against the first edition's.
 pub type Edition = first | second
 
-pub table Reading   | edition: Edition {
-  same_total        | :first   // Every line has the same total.
-  own_step          | :first   // Every line has its own steady step, which may be zero or negative.
-  same_steps        | :first   // Every line has the same first step, and the same second step.
-  first_plus_fixed  | :second  // The third count is the first plus one number, in every line.
-  second_plus_fixed | :second  // The third count is the second plus one number, in every line.
+// Each says what every line has in common.
+pub table Reading        | feature: Feature | edition: Edition {
+  same_total             | :count           | :first   // The same total.
+  own_step               | :count           | :first   // A steady step of its own, even zero.
+  same_steps             | :count           | :first   // The same first step and second step.
+  first_plus_fixed       | :count           | :second  // The third is the first plus one number.
+  second_plus_fixed      | :count           | :second
+  first_mirrored_across  | :places          | :second  // The third is the first, mirrored.
+  second_mirrored_across | :places          | :second
+  first_mirrored_down    | :places          | :second
+  second_mirrored_down   | :places          | :second
 }
 
 // Whether a reading is tried on a question whose key states these rules.
 pub fn Reading.is_tried(self, stated: [Rule]) -> Bool {
-  @edition == :first or stated.any(rule => rule.feature == :count)
+  @edition == :first or stated.any(rule => rule.feature == @feature)
 }
 
-// Whether a reading fits the whole square, if the missing panel has this many figures.
+// Whether a reading fits the whole square, if the missing panel has this value of its feature.
 pub spec fn fits(reading: Reading, direction: Direction, visible: Visible, missing: Int) -> Bool {
-  lines = direction.lines(visible, :count)
+  lines = direction.lines(visible, reading.feature)
   [a, b, c] = lines.first
   [d, e, f] = lines.second
   [g, h] = lines.open
@@ -30,16 +36,24 @@ pub spec fn fits(reading: Reading, direction: Direction, visible: Visible, missi
     :same_steps => b - a == e - d == h - g and c - b == f - e == missing - h
     :first_plus_fixed => c - a == f - d == missing - g
     :second_plus_fixed => c - b == f - e == missing - h
+    :first_mirrored_across =>
+      c == mirrored_across(a) and f == mirrored_across(d) and missing == mirrored_across(g)
+    :second_mirrored_across =>
+      c == mirrored_across(b) and f == mirrored_across(e) and missing == mirrored_across(h)
+    :first_mirrored_down =>
+      c == mirrored_down(a) and f == mirrored_down(d) and missing == mirrored_down(g)
+    :second_mirrored_down =>
+      c == mirrored_down(b) and f == mirrored_down(e) and missing == mirrored_down(h)
   }
 }
 
-// Returns the count that a reading gives the missing panel, or none if it doesn't fit.
+// Returns the value that a reading gives the missing panel, or none if it doesn't fit.
 pub fn Reading.predict(self, direction: Direction, visible: Visible) -> Int? {
   claim every missing: Int {
     fits(self, direction, visible, missing) == (result == missing)
   }
 
-  lines = direction.lines(visible, :count)
+  lines = direction.lines(visible, @feature)
   [a, b, c] = lines.first
   [d, e, f] = lines.second
   [g, h] = lines.open
@@ -49,5 +63,18 @@ pub fn Reading.predict(self, direction: Direction, visible: Visible) -> Int? {
     :same_steps => if d - a == e - b == f - c and g - a == h - b { c + g - a } else { none }
     :first_plus_fixed => if c + d == a + f { g + c - a } else { none }
     :second_plus_fixed => if c + e == b + f { h + c - b } else { none }
+    :first_mirrored_across => mirror_image(mirrored_across, [a, d, g], [c, f])
+    :second_mirrored_across => mirror_image(mirrored_across, [b, e, h], [c, f])
+    :first_mirrored_down => mirror_image(mirrored_down, [a, d, g], [c, f])
+    :second_mirrored_down => mirror_image(mirrored_down, [b, e, h], [c, f])
+  }
+}
+
+// Returns the image of the open line's source, if each whole line ends in the image of its own.
+fn mirror_image(mirror: fn(Places) -> Places, sources: [Places; 3], ends: [Places; 2]) -> Int? {
+  if mirror(sources[0]) == ends[0] and mirror(sources[1]) == ends[1] {
+    mirror(sources[2])
+  } else {
+    none
   }
 }

@@ -1,17 +1,17 @@
 import ./panels { Value }
-import ./squares { with_counts }
+import ./squares { with_values }
 
-// What each of an edition's readings gives along the rows. It has to give the same down the columns
-// of the square's mirror image.
-fn predicted(counts: [Value; 8], edition: Edition = :first) -> Text {
-  [a, b, c, d, e, f, g, h] = counts
-  mirrored = with_counts([a, d, g, b, e, h, c, f])
+// What each of an edition's readings of a feature gives along the rows. It has to give the same
+// down the columns, once those are swapped with the rows.
+fn predicted(values: [Value; 8], edition: Edition = :first, feature: Feature = :count) -> Text {
+  [a, b, c, d, e, f, g, h] = values
+  swapped = with_values(feature, [a, d, g, b, e, h, c, f])
   Reading.all
-    .filter(reading => reading.edition == edition)
+    .filter(reading => reading.edition == edition and reading.feature == feature)
     .filter_map(reading => {
-      count = reading.predict(:rows, with_counts(counts))
-      expect reading.predict(:columns, mirrored) == count
-      "{reading.name} {try count}"
+      value = reading.predict(:rows, with_values(feature, values))
+      expect reading.predict(:columns, swapped) == value
+      "{reading.name} {try value}"
     })
     .join(", ")
 }
@@ -40,4 +40,13 @@ test "a fixed difference may be zero or negative, and has to fit both whole line
   expect predicted([1, 5, 2, 2, 4, 3, 3, 9], :second) == "first_plus_fixed 4"
   expect predicted([4, 7, 4, 2, 5, 2, 6, 1], :second) == "first_plus_fixed 6, second_plus_fixed -2"
   expect predicted([2, 5, 7, 3, 1, 4, 3, 6], :second) == ""
+}
+
+test "a mirror has to fit both whole lines" {
+  // 1 and 4 are the top corners, 64 and 256 the bottom ones, and 16 is the center.
+  expect predicted([1, 16, 4, 64, 16, 256, 4, 16], :second, :places) == "first_mirrored_across 1"
+  expect predicted([16, 1, 4, 16, 64, 256, 16, 4], :second, :places) == "second_mirrored_across 1"
+  expect predicted([1, 16, 64, 256, 16, 4, 4, 16], :second, :places) == "first_mirrored_down 256"
+  expect predicted([16, 1, 64, 16, 256, 4, 16, 4], :second, :places) == "second_mirrored_down 256"
+  expect predicted([1, 16, 4, 64, 16, 1, 4, 16], :second, :places) == ""
 }

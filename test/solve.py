@@ -148,6 +148,12 @@ OWN_READINGS = {
         "the first plus a fixed number": lambda lines: len({c - a for a, _, c in lines}) == 1,
         "the second plus a fixed number": lambda lines: len({c - b for _, b, c in lines}) == 1,
     },
+    "places": {
+        "the first mirrored left to right": every_line(lambda a, _, c: {(y, 2 - x) for y, x in a} == c),
+        "the second mirrored left to right": every_line(lambda _, b, c: {(y, 2 - x) for y, x in b} == c),
+        "the first mirrored top to bottom": every_line(lambda a, _, c: {(2 - y, x) for y, x in a} == c),
+        "the second mirrored top to bottom": every_line(lambda _, b, c: {(2 - y, x) for y, x in b} == c),
+    },
 }
 
 
@@ -454,6 +460,9 @@ for option, rules in OPTIONS.items():
 # These sets have the fewest squares to choose from, so they're the likeliest to repeat one.
 for rule in ["increase", "decrease"]:
     assert sit(200, 7, "medium", [rule] * 3) == promised("medium", [rule] * 3), rule
+
+# A turn can seldom be read as a mirror, but the first square that's found for 87-018 can.
+sit(30, 87, "hard", [None, "turn", None])
 
 # Every mix of a level and named rules keeps to them.
 for level, *names in product(LEVELS, *([None, *rules] for rules in OPTIONS.values())):
