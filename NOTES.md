@@ -8,7 +8,8 @@ A paper is a set of its own, so all of these hold for it too.
 
 1. No question has two defensible answers: every known rule that fits the visible panels, along the
    rows or down the columns, predicts the same missing panel. Nor does any reading that README.md
-   lists as checked fit them and give a count that a choice has but the answer doesn't.
+   lists as checked fit them and give a count or an arrangement that a choice has but the answer
+   doesn't.
 2. Exactly one choice is right, and each of the others breaks a rule that the key states.
 3. Picking the choice with the most common features never singles out the answer, whether they're
    counted among the choices or among the eight visible panels. That holds for shape, count and
@@ -46,12 +47,13 @@ A paper is a set of its own, so all of these hold for it too.
 - The check also knows rules that are never asked: sums and differences of corners, and same or one
   of each for whole arrangements. A rule that predicts something undrawable, such as ten figures,
   still discards the question.
-- The three other readings of the counts are never asked, and one that leads to no choice does no
-  harm. 7-003 has 1 2 3, 2 4 6 and 1 3, which could end in 5, but no choice has 5, so it stays.
+- A reading that leads to no choice does no harm. 7-003 has 1 2 3, 2 4 6 and 1 3, which could end
+  in 5, but no choice has 5, so it stays.
 - Of two questions that would have the same square, the earlier keeps it and the later gets another.
 - A question that gets another square keeps its name, its eight choices, its rules and its letter.
-  Every other sheet and key is what it was, byte for byte. So among the first 200, the new square is
-  never one that a later question already has, even if that question wasn't asked for.
+  Every other sheet and key is what it was, byte for byte. So in a paper, and among a set's first
+  200, the new square is never one that a later question already has, even if that question wasn't
+  asked for. Nor does a question that was a repeat go back to its first square when that comes free.
 - An overlay combines the places of the figures, on a three-by-three grid inside each panel. That
   decides how many figures there are, so it stands in for the count rule.
 - A wrong choice may break more than one rule, so long as the key names each break. Three break one

@@ -79,12 +79,26 @@ but `same` on hard.
 The choices are every mix of two shapes, two arrangements and two shadings. They're dealt first, the
 answer is drawn from them by lot, and only then is the square built to lead to it.
 
-A student may also read the counts in a way that's never asked. So these three readings are tried on
-every question, overlays too, along the rows and down the columns. If one of them leads to a wrong
-choice, the question gets another square.
+A student may also read the square in a way that's never asked. So these readings are checked, along
+the rows and down the columns. If one gives a count or an arrangement that some choice has but the
+answer doesn't, the question gets another square.
+
+On every question, overlays too:
 - Every line has the same total.
 - Every line has its own steady step, which may be zero or negative.
 - Every line has the same first step, and the same second step.
+
+Where the key's rule is about the count:
+- In every line, the third count is the first plus one fixed number, which may be zero or negative.
+- The same, from the second count.
+
+Where it's about places (`overlay`, `cancel`, `common`, `erase` and `turn`):
+- In every line, the third arrangement is the first mirrored from left to right.
+- The same, mirrored from top to bottom.
+- Both of those, from the second arrangement.
+
+No other reading is checked. In particular, "every line ends in the same shape" isn't, and it can
+lead to a wrong choice, as it does in 7-005.
 
 ## Guessing
 The choices alone don't help: a guess is right 12.5% of the time. **A trick that also looks at the
@@ -147,8 +161,8 @@ For saving a sheet, or a student's paper:
 
 **Checked on every question,** with a proof that no question can exist without these being true:
 - Every known rule that fits the visible panels, by rows or by columns, predicts the answer.
-- None of the three other readings of the counts leads to a wrong choice. An argument that's neither
-  a known rule nor one of those still can, and REVIEWS.md has examples.
+- None of the readings that are listed above for its kind of rule leads to a wrong choice. An
+  argument that's neither a known rule nor one of those still can.
 - The answer obeys the key's three rules, and each other choice breaks at least one.
 - Among the visible panels, some wrong choice is at least as common as the answer in shape, count,
   places and shading at once. So the most common features never single out the answer, whichever of
@@ -163,7 +177,7 @@ For saving a sheet, or a student's paper:
 - That a question is as hard as its level says: which rules it gets, and which way they run. In a
   paper, only the count rule is proved to follow the level.
 - That a paper's rounds are shuffled.
-- The pictures and the key's sentences. test/solve.py (Python 3.10 or later) solves 3,370 questions
+- The pictures and the key's sentences. test/solve.py (Python 3.10 or later) solves 3,400 questions
   from their SVG alone, with its own copy of the rules, and checks each key against them. They cover
   all 900 mixes of level and named rules. It also checks that no sheet carries a mark, and that the
   levels and the wrong choices are as described here and in NOTES.md.

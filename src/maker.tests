@@ -50,18 +50,20 @@ fn all_offers(feature: Feature) -> List<Offer> {
   })
 }
 
-// Whether no known rule about this track's feature disagrees with its ending, and no reading of the
-// counts leads to its decoy.
+// Whether no known rule about this track's feature disagrees with its ending, and no reading leads
+// to its decoy. That stands for other sets of places, so a mirror mustn't lead to any wrong one.
 fn is_clear(offer: Offer, values: [Value; 8]) -> Bool {
   feature = offer.rule.feature
   visible = with_values(feature, values)
   answer = blank.having(feature, offer.end)
   wrong_count = blank.having(feature, offer.decoy).value(:count)
-  is_arguable = wrong_count != answer.value(:count)
-    and Reading.all.any(
-      reading => reading.is_tried([offer.rule])
-        and Direction.all.any(direction => reading.predict(direction, visible) == wrong_count)
-    )
+  is_arguable = Reading.all.any(reading => Direction.all.any(direction => {
+    value = reading.predict(direction, visible) else return false
+    reading.is_tried([offer.rule])
+      and value != answer.value(reading.feature)
+      and (reading.feature == :places or value == wrong_count)
+  }))
+
   if is_arguable { return false }
 
   shown: List<Feature> = if feature is :count | :places { [:count, :places] } else { [feature] }

@@ -158,19 +158,17 @@ fn rival_rule(visible: Visible, answer: Panel) -> Rule? {
   none
 }
 
-// Whether one of an edition's readings gives a count that some choice has, but the answer doesn't.
+// Whether one of an edition's readings gives a value that some choice has, but the answer doesn't.
 fn Draft.is_arguable(self, edition: Edition) -> Bool {
   claim result == not @is_beyond_argument(edition)
 
-  panels = @choices.panels
   for reading in Reading.all {
-    if reading.feature != :count { continue }
     if reading.edition != edition or not reading.is_tried(@rules) { continue }
+    right = @choices.panels[@answer].value(reading.feature)
     for direction in Direction.all {
-      count = reading.predict(direction, @visible) else continue
-      if count != panels[@answer].value(:count)
-          and panels.any(panel => panel.value(:count) == count) {
-        prove fits(reading, direction, @visible, count)
+      value = reading.predict(direction, @visible) else continue
+      if value != right and @choices.panels.any(panel => panel.value(reading.feature) == value) {
+        prove fits(reading, direction, @visible, value)
         return true
       }
     }
