@@ -11,7 +11,8 @@ fn with_tool(scene: fn()) {
 
 fn saved(path: Str) -> Text { read_file(path) else panic("the file wasn't saved") }
 
-const taken = "is already there, and differs. Use another seed or folder.\n"
+const advice = "Check the level and the named rules."
+const taken = "is already there, and differs. {advice} Another folder is only for a new set.\n"
 
 test "each question is saved beside its key, and its answer is printed" with scenarios {
   with_tool(() => {
@@ -547,6 +548,28 @@ test "--from leaves earlier files alone, and stops at a wanted one that differs"
     expect sheet_and_key("out", "7-020") == (none, notes)
     expect sheet_and_key("out", "7-023") == (none, notes)
     expect sheet_and_key("out", "7-024") == (none, none)
+  })
+}
+
+test "a lost key isn't made again without its level, and the refusal says to check that"
+    with scenarios {
+  with_tool(() => {
+    expect letters("out --seed 7 --level hard --from 21") == "F"
+    remove_file("out/7-021-key.svg")
+    expect run_command("out --seed 7 --from 21")
+      == CommandResult { exit_code: 1, stderr: "pattern-square: 7-021-question.svg {taken}" }
+  })
+}
+
+fn warning(name: Str) -> Text {
+  "pattern-square: warning: {name}-question.svg may be from another set. {advice}\n"
+}
+
+test "carrying on a set without its level gives one warning" with scenarios {
+  with_tool(() => {
+    expect run_command("out --seed 7 --level hard -n 20").exit_code == 0
+    expect run_command("out --seed 7 --from 21 -n 2")
+      == CommandResult { stdout: "7-021 A\n7-022 A\n", stderr: warning("7-020") }
   })
 }
 
