@@ -38,6 +38,7 @@ A paper is a set of its own, so all of these hold for it too.
     listed letter is that question's one right choice.
 11. Just the questions that I asked for are saved and printed, in order, each with its own key. The
     files of earlier questions needn't be there, and any that are there are left alone.
+12. The warning about another set never changes what's saved, the printed answers or the exit code.
 
 ## Other rules
 - A panel has 1 to 9 figures of one shape and one shading. Under a rule about their number, they
@@ -64,6 +65,10 @@ A paper is a set of its own, so all of these hold for it too.
   has always had for every seed. It keeps its pictures too, unless one would break rule 1, 3 or 9.
 - `--from 1` is refused without `--seed` or with `--paper`, as any other `--from` is.
 - `--from 021` is question 21, as it's written in a sheet's name.
+- The warning about another set compares bytes. So an edited sheet gets it too, and so does an old
+  sheet whose question now has another square, as 7-001's does with `--seed 7 --from 2`.
+- A sheet that's a link to outside the folder can't be read. Just before `--from`, it gets no
+  warning, but Stet's runtime says on standard error that the link was denied.
 - Loose sheets keep their shadings as they are, because they've been handed out.
 - `--paper`'s numbers are plain digits, with no sign or space. `05,10,5` is the paper `5,10,5`.
 - The student's paper doesn't label a question with its level, since that would narrow its rules.

@@ -14,7 +14,8 @@ Build it with `stet build`, and then:
 
 The second saves `7-001-question.svg`, `7-001-key.svg` and so on, and prints each question's name
 and answer. It never replaces a file: if a different one has the name, it stops and exits with 1, as
-it does if it can't save. A wrong command line exits with 2.
+it does if it can't save. If you're told that a file differs, check the level and the named rules.
+Another folder is only for a new set. A wrong command line exits with 2.
 
 One seed can serve for several sets, each in its own folder: another level or another named rule
 gives unrelated questions and answers. Their names are the same, so keep each set with its own keys.
@@ -37,6 +38,14 @@ give its number and no `-n`. Give the same level and named rules as before, or i
 The earlier questions aren't saved or printed, and needn't be in the folder. Any that are there are
 left alone. N is from 1 to 1000000, and `-n` may carry on past that. `--from` needs `--seed`, and
 can't go with `--paper`.
+
+If the folder holds the sheet just before N, and it differs from what your options make, you're first
+warned on standard error that it may be from another set. The run then goes on as usual. No other
+earlier file counts, and a sheet that can't be read gives no warning.
+
+**An empty folder can't show that you left out the level or a named rule.** You'd get another
+question's key, under the right name. So compare a remade key's pictures with its sheet, or with
+its paper.
 
 ## A practice paper
 `--paper 5,10,5` makes 5 easy, 10 medium and 5 hard questions, numbered 1 to 20. The three numbers
@@ -143,6 +152,8 @@ For loose sheets:
   one's answer after saving it.
 - A sheet and its key are drawn from the same question, and the sheet from just its name, the
   visible panels and the choices.
+- Looking at the sheet before `--from` changes no file and prints nothing among the answers, and a
+  failure to read it doesn't stop the run.
 
 For a paper:
 - It has as many questions as you asked for, and no two have the same square. They depend on nothing
@@ -173,6 +184,7 @@ For saving a sheet, or a student's paper:
 - That the command does what you typed: how it reads your options, which ones it refuses, and its
   exit codes.
 - That a run succeeds when nothing is in its way, whatever the files of earlier questions hold.
+- When the warning about another set is given, and that the exit code is the same with it.
 - The table of known rules, which the proofs take as given.
 - That a question is as hard as its level says: which rules it gets, and which way they run. In a
   paper, only the count rule is proved to follow the level.

@@ -164,7 +164,11 @@ fn Request.first_edition(self, seed: Int) -> List<Made> {
 
 // The questions that a request makes from one seed. `opening` has the first 200. They're made
 // together, whichever are wanted, since the square that one gets depends on the others.
-pub type LooseSet { pub readonly request: Request, seed: Int, pub readonly opening: List<Question> }
+pub type LooseSet {
+  pub readonly request: Request,
+  pub readonly seed: Int,
+  pub readonly opening: List<Question>,
+}
   claim @opening.size == without_repeats
   claim every question in @opening { @request.is_met_by(question.rules) }
   claim every i in 0..@opening.size, j in 0..i { @opening[i].visible != @opening[j].visible }

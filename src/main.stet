@@ -50,6 +50,25 @@ type Seed = Int where it >= 0, "can't be negative"
 
 fn Options.choose_seed(self) -> Int { @seed else Random.below(1_000_000_000) }
 
+const what_to_check = "Check the level and the named rules."
+
+fn loose_name(seed: Int, number: Int) -> Text { "{seed}-{number.zero_pad(3)}" }
+
+// Warns if the folder has a sheet with this number, and it isn't the set's.
+fn warn_of_another_set(folder: Path, set: LooseSet, number: Int) {
+  // It can't stop the run, change a file or print among the answers.
+  claim succeeds
+  claim never uses files except [files.read]
+  claim never uses Console
+
+  name = loose_name(set.seed, number)
+  file = "{name}-{Kind.loose.sheet}"
+  question = set.question(number)
+  if saving.is_known_to_differ(folder, file, sheet.draw(name, question.visible, question.choices)) {
+    io.print_error("pattern-square: warning: {file} may be from another set. {what_to_check}")
+  }
+}
+
 fn save_loose(options: Options) {
   // A sheet and its key are drawn from one question, and the sheet from just what a student may
   // see.
@@ -74,8 +93,8 @@ fn save_loose(options: Options) {
 
   // No two of the first 200 sheets show the same square.
   claim before sheet.draw(_, visible, _) {
-    (options.from else 1) + sheet.draw.calls.size > 200
-      or every sheet.draw(_, earlier, _) returned _ { earlier != visible }
+    last LooseSet.question(_, nth) returned _
+      and (nth > 200 or every sheet.draw(_, earlier, _) returned _ { earlier != visible })
   }
 
   // A printed line has the name that was just saved, and that question's answer.
@@ -111,6 +130,7 @@ fn save_loose(options: Options) {
   io.make_folders(folder)
   first = options.from else 1
   set = request.set(seed)
+  if first > 1 { warn_of_another_set(folder, set, first - 1) }
 
   // This counts the questions, since the largest -n would make the last one's number overflow.
   for done in 0..(options.questions else 1) {
@@ -121,7 +141,7 @@ fn save_loose(options: Options) {
 
     number = first + done
     question = set.question(number)
-    name = "{seed}-{number.zero_pad(3)}"
+    name = loose_name(seed, number)
     page = sheet.draw(name, question.visible, question.choices)
     saving.save_pair(folder, name, :loose, page, key.draw(name, question))
     Console.print("{name} {letter(question.answer)}")
@@ -212,7 +232,7 @@ fn main() -> u8 {
   options = cli.read<Options>("pattern-square") catch e { return cli.report(e) }
   run(options) catch e {
     message: Text = match e {
-      Taken(taken) => "{taken.file} is already there, and differs. Use another seed or folder."
+      Taken(taken) => "{taken.file} is already there, and differs. {what_to_check} Another folder is only for a new set."
       io.Error(reason) => "{reason}"
     }
 

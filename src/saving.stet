@@ -12,6 +12,15 @@ pub table Kind | sheet: Str       | key: Str {
 
 fn in_folder(folder: Path, file: Str) -> Path { "{folder}/{file}" }
 
+// Whether a file is there, can be read and holds something else. A huge one isn't read whole.
+pub fn is_known_to_differ(folder: Path, file: Str, text: Str) -> Bool {
+  there = io.read(in_folder(folder, file), max_bytes: text.size) catch e {
+    return e.reason is :too_large
+  }
+
+  there != text.bytes
+}
+
 fn refuse_if_different(folder: Path, file: Str, text: Str) {
   claim io.read called
   claim if succeeds {
