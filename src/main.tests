@@ -136,6 +136,27 @@ test "a wrong command line exits with 2" with scenarios {
   })
 }
 
+test "an option that's given twice exits with 2, is named and saves nothing" with scenarios {
+  (arguments, option) = each(
+    ("--seed 7 --count sum --count turn", "--count"),
+    ("--seed 7 -n 2 --seed=7", "--seed"),
+    ("--seed 7 --from 2 --from 3", "--from"),
+    ("--level hard --level hard", "--level"),
+    ("--shape same --shape increase", "--shape"),
+    ("--shading same --shading same", "--shading"),
+    ("--paper 1,0,0 --paper 1,0,0", "--paper"),
+    ("-n 2 -n2", "-n"),
+    ("-n 2 --questions 2", "--questions"),
+    ("--questions 2 -n 3", "-n"),
+  )
+  with_tool(() => {
+    result = run_command("out {arguments}")
+    expect result.exit_code == 2 and result.stdout == ""
+    expect result.stderr.contains("{option} was given twice")
+    scenarios.main_host().edit_disk(disk => { expect disk.files.keys() == ["plain"] })
+  })
+}
+
 test "a folder that can't be made exits with 1" with scenarios {
   with_tool(() => {
     expect run_command("plain")
