@@ -15,7 +15,9 @@ Build it with `stet build`, and then:
 The second saves `7-001-question.svg`, `7-001-key.svg` and so on, and prints each question's name
 and answer. It never replaces a file: if a different one has the name, it stops and exits with 1, as
 it does if it can't save. If you're told that a file differs, check the level and the named rules.
-Another folder is only for a new set. A wrong command line exits with 2.
+Another folder is only for a new set. A wrong command line exits with 2 and saves nothing. That
+includes an option that's given twice, even with the same value. `-n` and `--questions` are one
+option.
 
 One seed can serve for several sets, each in its own folder: another level or another named rule
 gives unrelated questions and answers. Their names are the same, so keep each set with its own keys.

@@ -229,7 +229,10 @@ fn main() -> u8 {
   claim never uses io.save_new except [saving.save_pair]
   claim never uses saving.save_pair except [save_loose, save_paper]
 
-  options = cli.read<Options>("pattern-square") catch e { return cli.report(e) }
+  options = cli.read<Options>("pattern-square", reject_repeats: true) catch e {
+    return cli.report(e)
+  }
+
   run(options) catch e {
     message: Text = match e {
       Taken(taken) => "{taken.file} is already there, and differs. {what_to_check} Another folder is only for a new set."

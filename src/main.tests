@@ -145,9 +145,9 @@ test "an option that's given twice exits with 2, is named and saves nothing" wit
     ("--shape same --shape increase", "--shape"),
     ("--shading same --shading same", "--shading"),
     ("--paper 1,0,0 --paper 1,0,0", "--paper"),
-    ("-n 2 -n2", "-n"),
+    ("-n 2 -n2", "--questions"),
     ("-n 2 --questions 2", "--questions"),
-    ("--questions 2 -n 3", "-n"),
+    ("--questions 2 -n 3", "--questions"),
   )
   with_tool(() => {
     result = run_command("out {arguments}")
