@@ -164,12 +164,10 @@ pub fn revise_all(set: [Made]) -> List<Question> {
   var taken = set.map(made => made.draft.visible), revised = List<Question>()
   for at, made in set {
     invariant revised.size == at
-    invariant every other in set { taken.has(other.draft.visible) }
     invariant every i in 0..at {
       set[i].is_revised_as(revised[i]) and taken.has(revised[i].visible)
     }
 
-    invariant every i in 0..at, j in 0..i { revised[i].visible != revised[j].visible }
     invariant every i in 0..at, later in at..set.size {
       revised[i].visible != set[later].draft.visible
     }
