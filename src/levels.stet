@@ -154,6 +154,11 @@ fn Request.first_edition(self, seed: Int) -> List<Made> {
   claim every made in result { @is_met_by(made.draft.rules) }
   claim every i in 0..result.size, j in 0..i { result[i].draft.visible != result[j].draft.visible }
 
+  // Each is made for its own number, and given just the squares before it.
+  claim every i, made in result {
+    made.draft == @make_in_set(seed, i + 1, result[..i].map(earlier => earlier.draft.visible)).draft
+  }
+
   var set = List<Made>()
   for i in 0..without_repeats {
     set.push(@make_in_set(seed, i + 1, set.map(made => made.draft.visible)))
