@@ -1,7 +1,10 @@
 # Notes
 
 ## Open questions about the spec
-None.
+1. Should an old sheet of the same set be spared the warning about another set? If the sheet just
+   before `--from` was saved before its square was replaced, it differs from what the options make,
+   so for now it gets the warning even though the options are right. An old 7-001 does, with
+   `--seed 7 --from 2`.
 
 ## What must always hold
 A paper is a set of its own, so all of these hold for it too.
@@ -65,8 +68,7 @@ A paper is a set of its own, so all of these hold for it too.
   has always had for every seed. It keeps its pictures too, unless one would break rule 1, 3 or 9.
 - `--from 1` is refused without `--seed` or with `--paper`, as any other `--from` is.
 - `--from 021` is question 21, as it's written in a sheet's name.
-- The warning about another set compares bytes. So an edited sheet gets it too, and so does an old
-  sheet whose question now has another square, as 7-001's does with `--seed 7 --from 2`.
+- The warning about another set compares bytes, so an edited sheet gets it too.
 - A sheet that's a link to outside the folder can't be read. Just before `--from`, it gets no
   warning, but Stet's runtime says on standard error that the link was denied.
 - Loose sheets keep their shadings as they are, because they've been handed out.

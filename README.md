@@ -27,7 +27,8 @@ two sets may share one by chance.
 
 A question that had a second answer or a repeated square in an earlier version now has another
 square, with the same choices, rules and letter. A folder that holds its old sheet or key is refused
-at that question, and the old key can't be made again, so keep it.
+at that question, and the old key can't be made again, so keep it. The same goes for a paper that had
+such a question, though its other questions are as they were.
 
 Chromium prints loose sheets slowly, and their dotted, striped and cross-hatched figures come out as
 coarse bitmaps. One sheet took seven seconds. A paper prints better: it's sharp, and quick.
@@ -41,9 +42,9 @@ The earlier questions aren't saved or printed, and needn't be in the folder. Any
 left alone. N is from 1 to 1000000, and `-n` may carry on past that. `--from` needs `--seed`, and
 can't go with `--paper`.
 
-If the folder holds the sheet just before N, and it differs from what your options make, you're first
-warned on standard error that it may be from another set. The run then goes on as usual. No other
-earlier file counts, and a sheet that can't be read gives no warning.
+If the folder holds the sheet just before N, and it differs from what your options make, you're
+first warned on standard error that it may be from another set. The run then goes on as usual. No
+other earlier file counts, and a sheet that can't be read gives no warning.
 
 **An empty folder can't show that you left out the level or a named rule.** You'd get another
 question's key, under the right name. So compare a remade key's pictures with its sheet, or with
@@ -135,12 +136,15 @@ For every question:
 - The eight choices all differ, and in shape, count, places and shading, each is exactly as common
   as every other. So picking the one with the most common features is always an eight-way tie.
 - For each rule and each reading, the program finds exactly the value that would complete the
-  square, if there is one. It reads the right features of the right panels, and its quarter turn is
-  clockwise.
+  square, if there is one. It reads the right features of the right panels, its quarter turn is
+  clockwise, and its mirrors run from left to right and from top to bottom.
 - A question has a known rule for shape, one for count or places and one for shading. Any rule that
   you named is the one used.
 - The search for a square ends, and never changes the choices or the answer that were drawn. The
   checks below reject no square that meets them.
+- The fixed differences and the mirrors are tried last, on a finished set or paper. They change a
+  question's square only if one of them leads to a wrong choice, and never its choices, rules or
+  letter. That the set was until then just what earlier versions made is only tested.
 
 For loose sheets:
 - A question depends on nothing but its seed, its number, the level and the named rules. So it's the
@@ -187,7 +191,8 @@ For saving a sheet, or a student's paper:
   exit codes.
 - That a run succeeds when nothing is in its way, whatever the files of earlier questions hold.
 - When the warning about another set is given, and that the exit code is the same with it.
-- The table of known rules, which the proofs take as given.
+- The tables of known rules and of readings, and which questions get each reading. The proofs take
+  those as given.
 - That a question is as hard as its level says: which rules it gets, and which way they run. In a
   paper, only the count rule is proved to follow the level.
 - That a paper's rounds are shuffled.
