@@ -1,11 +1,5 @@
 # Notes
 
-## Open questions about the spec
-1. Should an old sheet of the same set be spared the warning about another set? If the sheet just
-   before `--from` was saved before its square was replaced, it differs from what the options make,
-   so for now it gets the warning even though the options are right. An old 7-001 does, with
-   `--seed 7 --from 2`.
-
 ## What must always hold
 A paper is a set of its own, so all of these hold for it too.
 
@@ -20,9 +14,8 @@ A paper is a set of its own, so all of these hold for it too.
    figures. This and the balance of the choices are what "can't be gamed" means. Picking what's seen
    twice under `same` or `one-of-each` is a way of solving the square.
 4. The key tells the truth about the pictures on its question's sheet.
-5. The question's sheet doesn't give the answer away to a student who doesn't have the program. It
-   keeps its name, seed and all. Nothing in a student's paper, printed or hidden, tells an answer or
-   a question's rules.
+5. The question's sheet doesn't give the answer away to a student who doesn't have the program.
+   Nothing in a student's paper, printed or hidden, tells an answer or a question's rules.
 6. A question that I've handed out never loses its key, or gets another question's key.
 7. The keys to one set of questions never give away the answers to a different set. If two runs
    differ in the seed, the level or any named rule, their letters agree only by chance. So do a
@@ -51,27 +44,22 @@ A paper is a set of its own, so all of these hold for it too.
 - The check also knows rules that are never asked: sums and differences of corners, and same or one
   of each for whole arrangements. A rule that predicts something undrawable, such as ten figures,
   still discards the question.
-- A reading that leads to no choice does no harm. 7-003 has 1 2 3, 2 4 6 and 1 3, which could end
-  in 5, but no choice has 5, so it stays.
-- Of two questions that would have the same square, the earlier keeps it and the later gets another.
-- A question that gets another square keeps its name, its eight choices, its rules and its letter.
-  Every other sheet and key is what it was, byte for byte. So in a paper, and among a set's first
-  200, the new square is never one that a later question already has, even if that question wasn't
-  asked for. Nor does a question that was a repeat go back to its first square when that comes free.
+- From one version to the next, a question keeps its name, its eight choices, its rules and its
+  letter. It keeps its square too, and so its sheet and key byte for byte, unless that would break
+  rule 1, 3 or 9. Of two questions with one square, the earlier keeps it, and the later doesn't get
+  it back if it comes free. In a paper, and among a set's first 200, a new square is never one that
+  another question already has, even a later one that wasn't asked for.
 - An overlay combines the places of the figures, on a three-by-three grid inside each panel. That
   decides how many figures there are, so it stands in for the count rule.
 - A wrong choice may break more than one rule, so long as the key names each break. Three break one
   rule, three break two and one breaks all three.
 - A wrong count is within two of the right one. A wrong arrangement adds, drops or moves one figure.
 - When shape and shading are both one of each, a shape doesn't always have the same shading.
-- Medium with no named rule, whether or not `--level medium` is written, keeps the letters that it
-  has always had for every seed. It keeps its pictures too, unless one would break rule 1, 3 or 9.
 - `--from 1` is refused without `--seed` or with `--paper`, as any other `--from` is.
 - `--from 021` is question 21, as it's written in a sheet's name.
 - The warning about another set compares bytes, so an edited sheet gets it too.
 - A sheet that's a link to outside the folder can't be read. Just before `--from`, it gets no
   warning, but Stet's runtime says on standard error that the link was denied.
-- Loose sheets keep their shadings as they are, because they've been handed out.
 - `--paper`'s numbers are plain digits, with no sign or space. `05,10,5` is the paper `5,10,5`.
 - The student's paper doesn't label a question with its level, since that would narrow its rules.
 - A paper's key frames the answer in black, where a loose key frames it in green.

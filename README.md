@@ -44,7 +44,8 @@ can't go with `--paper`.
 
 If the folder holds the sheet just before N, and it differs from what your options make, you're
 first warned on standard error that it may be from another set. The run then goes on as usual. No
-other earlier file counts, and a sheet that can't be read gives no warning.
+other earlier file counts, and a sheet that can't be read gives no warning. An old sheet of the same
+set gets the warning too, if its question has since been given another square.
 
 **An empty folder can't show that you left out the level or a named rule.** You'd get another
 question's key, under the right name. So compare a remade key's pictures with its sheet, or with
