@@ -6,18 +6,22 @@ import random { Rng }
 import ./choices { ChoiceIndex, Choices }
 import ./panels { Panel, Value }
 import ./questions { Draft, Question }
+import ./readings { Reading }
 import ./rules { Rule, Visible }
 import ./tracks
 
 // A rule for the shape, one for the count or the places, and one for the shading.
 pub type Plan = [Rule; 3]
 
+// The readings that the first edition tried.
+const first_readings: [Reading; 3] = [:same_total, :own_step, :same_steps]
+
 // A question as the first edition had it. `rng` is where the search for its square stopped.
 //
 // `is_mended` says that an earlier draft was discarded only because one of that edition's readings
 // led to a wrong choice. Tutors may have that draft's sheet, from before any reading was tried.
 pub type Made { pub readonly draft: Draft, pub readonly is_mended: Bool, rng: Rng }
-  claim @draft.is_sound() and @draft.is_beyond_argument(:first)
+  claim @draft.is_sound() and @draft.withstands(first_readings)
 
 // The three rules of a plan overwrite all of this.
 const blank = Panel { shape: :circle, places: 0, shading: :white }
@@ -85,26 +89,19 @@ fn lead_to(
   claim result.draft.choices.panels == dealt.panels and result.draft.answer == answer
   claim result.draft.rules == plan
   claim not taken.has(result.draft.visible)
-  claim result.is_mended == Draft.check failed :arguable(:first)
+  claim result.is_mended == Draft.flaw returned some(:arguable(_))
 
   var is_mended = false
   for _ in 0..max_drafts {
     visible = invent_square(edit rng, plan, dealt, dealt.panels[answer])
     if is_in_lockstep(plan, visible) or taken.has(visible) { continue }
     draft = Draft { visible, choices: dealt, rules: plan, answer }
-    _ = draft.check() catch flaw {
-      match flaw {
-        :ambiguous(_) | :gameable => continue
-        :arguable(:first) => {
-          is_mended = true
-          continue
-        }
-        :arguable(:second) => {}  // That's left to `revise`.
-        :not_one_right => panic("the square was made to lead to the answer")
-      }
+    flaw = draft.flaw(first_readings) else return Made { draft, is_mended, rng }
+    match flaw {
+      :ambiguous(_) | :gameable => {}
+      :arguable(_) => is_mended = true
+      :not_one_right => panic("the square was made to lead to the answer")
     }
-
-    return Made { draft, is_mended, rng }
   }
 
   panic("every square that leads to this answer is discarded")
@@ -134,7 +131,7 @@ pub spec fn Made.is_revised_as(self, question: Question) -> Bool {
   question.choices.panels == @draft.choices.panels
     and question.rules == @draft.rules
     and question.answer == @draft.answer
-    and (question.visible == @draft.visible) == @draft.is_beyond_argument(:second)
+    and (question.visible == @draft.visible) == @draft.withstands(Reading.all)
 }
 
 // If the question needs another square, this carries on the search for one that isn't taken.

@@ -3,7 +3,7 @@ part proofs/questions
 
 import ./choices { ChoiceIndex, Choices, alike }
 import ./panels { Feature, Panel }
-import ./readings { Edition, Reading, fits }
+import ./readings { Reading, fits }
 import ./rules { Direction, Pattern, Rule, Visible, applies, obeys }
 
 // `rules` are the ones that the key states.
@@ -13,7 +13,7 @@ pub type Flaw =
   | ambiguous(Rule)    // This rule fits the visible panels too, and predicts something else.
   | not_one_right      // The stated rules don't pick out the answer, and only the answer.
   | gameable           // The answer looks more like the visible panels than any other choice does.
-  | arguable(Edition)  // One of this edition's readings leads to a wrong choice.
+  | arguable(Reading)  // This reading leads to a wrong choice.
 
 pub type Question {
   pub readonly visible: Visible,
@@ -27,14 +27,9 @@ pub type Question {
       missing == @choices.panels[@answer].value(rule.feature)
     }
   }
-  // No reading that's tried leads to a choice, unless that has the answer's count or places.
-  claim every edition: Edition {
-    Draft {
-      visible: @visible,
-      choices: @choices,
-      rules: @rules,
-      answer: @answer,
-    }.is_beyond_argument(edition)
+  // No reading that's tried leads to a wrong choice.
+  claim every reading: Reading {
+    is_harmless(reading, @rules, @visible, @choices.panels, @choices.panels[@answer])
   }
   // The answer obeys the stated rules, and no other choice does.
   claim every choice in 0..8 {
@@ -52,14 +47,19 @@ pub type Question {
   // Nor does it help to count only some features, or to give some more weight than others.
   claim has_match(@visible, @choices.panels, @choices.panels[@answer])
 
-// Whether none of the readings that an edition added leads to a wrong choice.
-pub spec fn Draft.is_beyond_argument(self, edition: Edition) -> Bool {
-  every reading: Reading, direction: Direction {
-    every panel in @choices.panels {
-      if reading.edition == edition
-          and reading.is_tried(@rules)
-          and fits(reading, direction, @visible, panel.value(reading.feature)) {
-        panel.value(reading.feature) == @choices.panels[@answer].value(reading.feature)
+// Whether each choice that a reading leads to, if it's tried, has the answer's count or places.
+spec fn is_harmless(
+  reading: Reading,
+  stated: [Rule; 3],
+  visible: Visible,
+  panels: [Panel; 8],
+  answer: Panel,
+) -> Bool {
+  every direction: Direction {
+    every panel in panels {
+      if reading.is_tried(stated)
+          and fits(reading, direction, visible, panel.value(reading.feature)) {
+        panel.value(reading.feature) == answer.value(reading.feature)
       }
     }
   }
@@ -158,23 +158,36 @@ fn rival_rule(visible: Visible, answer: Panel) -> Rule? {
   none
 }
 
-// Whether one of an edition's readings gives a value that some choice has, but the answer doesn't.
-fn Draft.is_arguable(self, edition: Edition) -> Bool {
-  claim result == not @is_beyond_argument(edition)
+// Whether none of these readings leads to a wrong choice.
+pub spec fn Draft.withstands(self, heeded: [Reading]) -> Bool {
+  every reading in heeded {
+    is_harmless(reading, @rules, @visible, @choices.panels, @choices.panels[@answer])
+  }
+}
 
-  for reading in Reading.all {
-    if reading.edition != edition or not reading.is_tried(@rules) { continue }
-    right = @choices.panels[@answer].value(reading.feature)
-    for direction in Direction.all {
-      value = reading.predict(direction, @visible) else continue
-      if value != right and @choices.panels.any(panel => panel.value(reading.feature) == value) {
-        prove fits(reading, direction, @visible, value)
-        return true
-      }
+// Whether a reading is tried, and gives a value that some choice has but the answer doesn't.
+fn Draft.is_misled_by(self, reading: Reading) -> Bool {
+  claim result
+    == not is_harmless(reading, @rules, @visible, @choices.panels, @choices.panels[@answer])
+
+  if not reading.is_tried(@rules) { return false }
+  right = @choices.panels[@answer].value(reading.feature)
+  for direction in Direction.all {
+    value = reading.predict(direction, @visible) else continue
+    if value != right and @choices.panels.any(panel => panel.value(reading.feature) == value) {
+      prove fits(reading, direction, @visible, value)
+      return true
     }
   }
 
   false
+}
+
+// Returns one of these readings that leads to a wrong choice, if there is one.
+pub fn Draft.rival_reading(self, heeded: [Reading]) -> Reading? {
+  claim (result is none) == @withstands(heeded)
+
+  heeded.first_where(reading => @is_misled_by(reading))
 }
 
 // Whether some tally singles out the answer.
@@ -205,8 +218,30 @@ pub spec fn Draft.is_sound(self) -> Bool {
     }
 }
 
+// Returns what's wrong with a draft, if anything. Of the readings, it looks at just these.
+pub fn Draft.flaw(self, heeded: [Reading]) -> Flaw? {
+  // A good draft is never discarded. The tests that a square is always found rely on this.
+  claim (result is none) == (@is_sound() and @withstands(heeded))
+  claim if result is some(:arguable(_)) { @is_sound() and not @withstands(heeded) }
+
+  panels = @choices.panels
+  answer = panels[@answer]
+  if rival_rule(@visible, answer) is some(rule) { return :ambiguous(rule) }
+
+  for choice, panel in panels {
+    is_right = not @rules.any(rule => is_broken(rule, @visible, panel))
+    if is_right != (choice == @answer) { return :not_one_right }
+  }
+
+  if is_gameable(@visible, @choices, @answer) { return :gameable }
+  if @rival_reading(heeded) is some(reading) { return :arguable(reading) }
+
+  none
+}
+
 // This is the only way to make a Question.
 pub fn Draft.check(self) -> Question {
+  claim succeeds == (@is_sound() and @withstands(Reading.all))
   claim if succeeds {
     result.visible == @visible
       and result.choices.panels == @choices.panels
@@ -214,29 +249,7 @@ pub fn Draft.check(self) -> Question {
       and result.answer == @answer
   }
 
-  // A good draft is never discarded. The tests that a square is always found rely on this.
-  claim if @is_sound() and @is_beyond_argument(:first) and @is_beyond_argument(:second) { succeeds }
-
-  // The readings come last, and in order, so that `arguable` means a draft that was kept until that
-  // edition.
-  claim if fails :arguable(:first) { @is_sound() and not @is_beyond_argument(:first) }
-  claim if fails :arguable(:second) {
-    @is_sound() and @is_beyond_argument(:first) and not @is_beyond_argument(:second)
-  }
-
-  panels = @choices.panels
-  answer = panels[@answer]
-  if rival_rule(@visible, answer) is some(rule) { fail Flaw.ambiguous(rule) }
-
-  for choice, panel in panels {
-    is_right = not @rules.any(rule => is_broken(rule, @visible, panel))
-    if is_right != (choice == @answer) { fail Flaw.not_one_right }
-  }
-
-  if is_gameable(@visible, @choices, @answer) { fail Flaw.gameable }
-  if @is_arguable(:first) { fail Flaw.arguable(:first) }
-  if @is_arguable(:second) { fail Flaw.arguable(:second) }
-
+  if @flaw(Reading.all) is some(flaw) { fail flaw }
   Question { visible: @visible, choices: @choices, rules: @rules, answer: @answer }
 }
 

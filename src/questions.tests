@@ -78,15 +78,18 @@ test "two rules that fit and agree are no flaw" {
 test "another reading of the counts discards the draft only if a wrong choice has its count" {
   // The rows are sums, which makes 8, but each adds up to 14, which makes 6.
   counts = [2, 5, 7, 6, 1, 7, 4, 4]
-  expect draft(:sum, counts, 8, panel(:star, pips[6], :black)).check() fails :arguable(:first)
+  expect draft(:sum, counts, 8, panel(:star, pips[6], :black)).check() fails :arguable(:same_total)
   expect draft(:sum, counts, 8, panel(:star, pips[7], :black)).check().missing_panel().value(:count)
     == 8
 }
 
 test "a fixed difference discards the draft only if a wrong choice has its count" {
   // The rows are sums, which makes 9, but each ends in its second count plus two, which makes 8.
+  // So does each column's first count plus one, which is tried before that.
   counts = [2, 5, 7, 2, 1, 3, 3, 6]
-  expect draft(:sum, counts, 9, panel(:star, pips[8], :black)).check() fails :arguable(:second)
+  expect draft(:sum, counts, 9, panel(:star, pips[8], :black)).check() fails :arguable(
+    :first_plus_fixed
+  )
   expect draft(:sum, counts, 9, panel(:star, pips[7], :black)).check().missing_panel().value(:count)
     == 9
 }

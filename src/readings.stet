@@ -3,25 +3,33 @@
 import ./panels { Feature, Places, mirrored_across, mirrored_down }
 import ./rules { Direction, Rule, Visible }
 
-// When a reading was added. Tutors have sheets that were only checked against the first edition's.
-pub type Edition = first | second
+// Which questions a reading is tried on.
+pub type Scope =
+  | every_question
+  | same_feature  // Those whose key states a rule about the reading's feature.
 
 // Each says what every line has in common.
-pub table Reading        | feature: Feature | edition: Edition {
-  same_total             | :count           | :first   // The same total.
-  own_step               | :count           | :first   // A steady step of its own, even zero.
-  same_steps             | :count           | :first   // The same first step and second step.
-  first_plus_fixed       | :count           | :second  // The third is the first plus one number.
-  second_plus_fixed      | :count           | :second
-  first_mirrored_across  | :places          | :second  // The third is the first, mirrored.
-  second_mirrored_across | :places          | :second
-  first_mirrored_down    | :places          | :second
-  second_mirrored_down   | :places          | :second
+pub table Reading        | feature: Feature | scope: Scope {
+  // The same total, a steady step of its own (even zero), or the same first step and second step.
+  same_total             | :count           | :every_question
+  own_step               | :count           | :every_question
+  same_steps             | :count           | :every_question
+  // The third count is the first, or the second, plus one fixed number.
+  first_plus_fixed       | :count           | :same_feature
+  second_plus_fixed      | :count           | :same_feature
+  // The third arrangement is the first, or the second, mirrored.
+  first_mirrored_across  | :places          | :same_feature
+  second_mirrored_across | :places          | :same_feature
+  first_mirrored_down    | :places          | :same_feature
+  second_mirrored_down   | :places          | :same_feature
 }
 
 // Whether a reading is tried on a question whose key states these rules.
 pub fn Reading.is_tried(self, stated: [Rule]) -> Bool {
-  @edition == :first or stated.any(rule => rule.feature == @feature)
+  match @scope {
+    :every_question => true
+    :same_feature => stated.any(rule => rule.feature == @feature)
+  }
 }
 
 // Whether a reading fits the whole square, if the missing panel has this value of its feature.

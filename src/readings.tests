@@ -1,13 +1,17 @@
 import ./panels { Value }
 import ./squares { with_values }
 
-// What each of an edition's readings of a feature gives along the rows. It has to give the same
+// What each reading with this scope and feature gives along the rows. It has to give the same
 // down the columns, once those are swapped with the rows.
-fn predicted(values: [Value; 8], edition: Edition = :first, feature: Feature = :count) -> Text {
+fn predicted(
+  values: [Value; 8],
+  scope: Scope = :every_question,
+  feature: Feature = :count,
+) -> Text {
   [a, b, c, d, e, f, g, h] = values
   swapped = with_values(feature, [a, d, g, b, e, h, c, f])
   Reading.all
-    .filter(reading => reading.edition == edition and reading.feature == feature)
+    .filter(reading => reading.scope == scope and reading.feature == feature)
     .filter_map(reading => {
       value = reading.predict(:rows, with_values(feature, values))
       expect reading.predict(:columns, swapped) == value
@@ -35,18 +39,22 @@ test "a reading has to fit every line, including the open one" {
   expect predicted([2, 2, 3, 3, 3, 4, 3, 4]) == ""
 }
 
+fn differences(counts: [Value; 8]) -> Text { predicted(counts, :same_feature, :count) }
+
 test "a fixed difference may be zero or negative, and has to fit both whole lines" {
-  expect predicted([2, 5, 7, 2, 1, 3, 3, 6], :second) == "second_plus_fixed 8"
-  expect predicted([1, 5, 2, 2, 4, 3, 3, 9], :second) == "first_plus_fixed 4"
-  expect predicted([4, 7, 4, 2, 5, 2, 6, 1], :second) == "first_plus_fixed 6, second_plus_fixed -2"
-  expect predicted([2, 5, 7, 3, 1, 4, 3, 6], :second) == ""
+  expect differences([2, 5, 7, 2, 1, 3, 3, 6]) == "second_plus_fixed 8"
+  expect differences([1, 5, 2, 2, 4, 3, 3, 9]) == "first_plus_fixed 4"
+  expect differences([4, 7, 4, 2, 5, 2, 6, 1]) == "first_plus_fixed 6, second_plus_fixed -2"
+  expect differences([2, 5, 7, 3, 1, 4, 3, 6]) == ""
 }
+
+fn mirrors(places: [Value; 8]) -> Text { predicted(places, :same_feature, :places) }
 
 test "a mirror has to fit both whole lines" {
   // 1 and 4 are the top corners, 64 and 256 the bottom ones, and 16 is the center.
-  expect predicted([1, 16, 4, 64, 16, 256, 4, 16], :second, :places) == "first_mirrored_across 1"
-  expect predicted([16, 1, 4, 16, 64, 256, 16, 4], :second, :places) == "second_mirrored_across 1"
-  expect predicted([1, 16, 64, 256, 16, 4, 4, 16], :second, :places) == "first_mirrored_down 256"
-  expect predicted([16, 1, 64, 16, 256, 4, 16, 4], :second, :places) == "second_mirrored_down 256"
-  expect predicted([1, 16, 4, 64, 16, 1, 4, 16], :second, :places) == ""
+  expect mirrors([1, 16, 4, 64, 16, 256, 4, 16]) == "first_mirrored_across 1"
+  expect mirrors([16, 1, 4, 16, 64, 256, 16, 4]) == "second_mirrored_across 1"
+  expect mirrors([1, 16, 64, 256, 16, 4, 4, 16]) == "first_mirrored_down 256"
+  expect mirrors([16, 1, 64, 16, 256, 4, 16, 4]) == "second_mirrored_down 256"
+  expect mirrors([1, 16, 4, 64, 16, 1, 4, 16]) == ""
 }
