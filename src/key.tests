@@ -7,11 +7,11 @@ import ./tracks
 
 fn sample(seed: Int) -> Question {
   var rng = random.new(seed)
-  maker.make(edit rng, [
+  maker.start(edit rng, [
     Rule { feature: :shape, pattern: :one_of_each, direction: :rows },
     Rule { feature: :places, pattern: :overlay, direction: :columns },
     Rule { feature: :shading, pattern: :increase, direction: :rows },
-  ]).revise()
+  ]).finish()
 }
 
 test "the key names the answer, states three rules and judges every choice" (seed: Int) {

@@ -1,7 +1,8 @@
 // Turns what the tutor asks for into questions, and chooses which rules each one hides.
 import random { Rng }
 import xxh
-import ./maker { Made, Plan }
+import ./history
+import ./maker { Plan, Search }
 import ./panels { Feature }
 import ./questions { Question }
 import ./rules { Direction, Pattern, Rule, Visible, applies }
@@ -89,82 +90,24 @@ fn Request.stream(self, seed: Int, number: Int) -> Rng {
   random.new(xxh.xxh64("{seed} {number} {@level.name} {named}"))
 }
 
-fn Request.make(self, seed: Int, number: Int, taken: [Visible]) -> Made {
+// Starts the search for the question with this number, counting from 1.
+pub fn Request.original(self, seed: Int, number: Int) -> Search {
+  claim @is_met_by(result.draft.rules)
+
   var rng = @stream(seed, number)
   plan = @plan(edit rng)
-  maker.make(edit rng, plan, taken)
-}
-
-// Returns the square that a question had before any reading was tried, unless the first edition
-// found a second answer in it.
-fn Request.own_square(self, seed: Int, number: Int) -> Visible? {
-  made = @make(seed, number, [])
-  if made.is_mended { none } else { made.draft.visible }
+  maker.start(edit rng, plan)
 }
 
 // A set's first 200 questions all have different squares. After that, one may repeat.
 pub const without_repeats = 200
 
-// Returns one of the first 200 questions, as the first edition had it. `earlier` has that edition's
-// squares for those before it.
-fn Request.make_in_set(self, seed: Int, number: Int, earlier: [Visible]) -> Made {
-  claim terminates
-  claim @is_met_by(result.draft.rules)
-  claim not earlier.has(result.draft.visible)
-
-  // It keeps its own square, unless that would be a repeat.
-  claim if @own_square(seed, number) is some(own) and not earlier.has(own) {
-    result.draft.visible == own
-  }
-
-  // If it gets another, that isn't a later question's own.
-  claim if @own_square(seed, number) != result.draft.visible {
-    every later in number + 1..without_repeats + 1 {
-      @own_square(seed, later) != result.draft.visible
-    }
-  }
-
-  // Whichever square it gets, it has the same choices, rules and letter.
-  claim {
-    alone = @make(seed, number, []).draft
-    (result.draft.choices.panels, result.draft.rules, result.draft.answer)
-      == (alone.choices.panels, alone.rules, alone.answer)
-  }
-
-  made = @make(seed, number, [])
-  if not made.is_mended and not earlier.has(made.draft.visible) { return made }
-
-  // The later questions count even if they weren't asked for, or asking for more would change this
-  // one.
-  var taken = copy earlier
-  for later in number + 1..without_repeats + 1 {
-    invariant every done in number + 1..later {
-      if @own_square(seed, done) is some(square) { taken.has(square) }
-    }
-
-    if @own_square(seed, later) is some(square) { taken.push(square) }
-  }
-
-  @make(seed, number, taken)
-}
-
-// Returns the first 200 questions as they were before the second edition's readings.
-fn Request.first_edition(self, seed: Int) -> List<Made> {
+pub fn Request.originals(self, seed: Int) -> List<Search> {
   claim result.size == without_repeats
-  claim every made in result { @is_met_by(made.draft.rules) }
-  claim every i in 0..result.size, j in 0..i { result[i].draft.visible != result[j].draft.visible }
+  claim every search in result { @is_met_by(search.draft.rules) }
+  claim every i, search in result { search.draft == @original(seed, i + 1).draft }
 
-  // Each is made for its own number, and given just the squares before it.
-  claim every i, made in result {
-    made.draft == @make_in_set(seed, i + 1, result[..i].map(earlier => earlier.draft.visible)).draft
-  }
-
-  var set = List<Made>()
-  for i in 0..without_repeats {
-    set.push(@make_in_set(seed, i + 1, set.map(made => made.draft.visible)))
-  }
-
-  set
+  List.filled_by(without_repeats, i => @original(seed, i + 1))
 }
 
 // The questions that a request makes from one seed. `opening` has the first 200. They're made
@@ -181,9 +124,10 @@ pub type LooseSet {
 pub fn Request.set(self, seed: Int) -> LooseSet uses nothing {
   claim terminates
   claim result.request == self and result.seed == seed
-  claim every i, made in @first_edition(seed) { made.is_revised_as(result.opening[i]) }
+  claim result.opening == history.settle(@originals(seed), handed_out: :originals)
 
-  LooseSet { request: self, seed, opening: maker.revise_all(@first_edition(seed)) }
+  opening = history.settle(@originals(seed), handed_out: :originals)
+  LooseSet { request: self, seed, opening }
 }
 
 // Returns the question with this number, counting from 1.
@@ -193,9 +137,11 @@ pub fn LooseSet.question(self, number: Int) -> Question uses nothing {
   claim @request.is_met_by(result.rules)
   claim if number <= without_repeats { result == @opening[number - 1] }
 
-  // A later one pays no heed to the others, so it may be a repeat.
-  claim if number > without_repeats { @request.make(@seed, number, []).is_revised_as(result) }
+  // A later one is settled by itself, so it may be a repeat.
+  claim if number > without_repeats {
+    result == history.settle([@request.original(@seed, number)], handed_out: :originals)[0]
+  }
 
   if number <= without_repeats { return @opening[number - 1] }
-  @request.make(@seed, number, []).revise()
+  history.settle([@request.original(@seed, number)], handed_out: :originals)[0]
 }

@@ -9,7 +9,7 @@ test "any request gives known rules, and a question with the patterns that it na
 ) {
   var rng = random.new(seed)
   plan = request.plan(edit rng)
-  [shape, count, shading] = maker.make(edit rng, plan).revise().rules
+  [shape, count, shading] = maker.start(edit rng, plan).finish().rules
   expect plan.all(rule => applies(rule.pattern, rule.feature))
   if request.shape is some(named) { expect shape.pattern.name == named.name }
   if request.count is some(pattern) { expect count.pattern == pattern }
@@ -128,50 +128,13 @@ test "no square comes twice in a set's first 200 questions" (request: Request, s
   expect different_squares(set_of(three_increases, seed, 200)) == 200
 }
 
-test "question 200 gets another square if its own is taken, but question 201 doesn't" {
+test "question 200 gets another square if its original is taken, but question 201 doesn't" {
   (seed, number) = each((15, 200), (1, 201))
   set = set_of(three_increases, seed, number)
-  alone = three_increases.make(seed, number, []).revise()
+  alone = three_increases.original(seed, number).finish()
   after = set[number - 1]
   expect set[..number - 1].any(earlier => earlier.visible == alone.visible)
   expect (after.visible == alone.visible) == (number == 201)
   expect (after.choices.panels, after.rules, after.answer)
     == (alone.choices.panels, alone.rules, alone.answer)
-}
-
-const differences = Request { ..three_increases, count: :difference }
-
-test "a question that gets another square passes over a later question's" {
-  // The first would be a repeat, and the second would have a second answer.
-  (request, seed, number, later) =
-    each((three_increases, 49, 91, 126), (differences, 5872, 32, 144))
-  squares = set_of(request, seed, 200).map(question => question.visible)
-  next_free = request.make(seed, number, squares[..number - 1]).draft.visible
-  expect squares[later - 1] == next_free and squares[number - 1] != next_free
-  expect set_of(request, seed, number)[number - 1].visible == squares[number - 1]
-}
-
-test "a revised question passes over another's square, whether that comes earlier or later" {
-  (seed, number, other) = each((703, 163, 124), (1683, 13, 61))
-  squares = set_of(differences, seed, 200).map(question => question.visible)
-  next = differences.first_edition(seed)[number - 1].revise().visible
-  expect squares[other - 1] == next and squares[number - 1] != next
-}
-
-test "a question that was a repeat doesn't go back to its own square once that's free" {
-  // Question 12 loses the square that 37 would have repeated. With its choices, 37 could use it.
-  before = differences.first_edition(1334).map(made => made.draft.visible)
-  squares = set_of(differences, 1334, 200).map(question => question.visible)
-  own = differences.make(1334, 37, []).revise().visible
-  expect before[11] == own and not squares.has(own)
-  expect squares[36] == before[36]
-}
-
-test "of the questions that have had a square, the first in the set keeps it" (seed: Int) {
-  set_time_limit(120s)
-  var seen = Set<Visible>()
-  for i, question in set_of(three_increases, seed, 200) {
-    own = three_increases.own_square(seed, i + 1) else continue
-    expect (question.visible == own) == seen.add(own)
-  }
 }

@@ -526,7 +526,7 @@ test "--from saves just the files that were asked for, as a run from 1 makes the
     (7, "", 1, 3),
     (7, "--level easy", 21, 23),
     (12, "--level hard --count overlay", 42, 42),
-    (2445, increases, 3, 3),    // Its own square is question 2's.
+    (2445, increases, 3, 3),    // Its original square is question 2's.
     (49, increases, 91, 126),   // Question 91's next square would be question 126's.
     (49, increases, 198, 230),  // Squares may repeat from question 201 on.
     (49, increases, 201, 230),
@@ -613,7 +613,7 @@ fn each_set() -> Str {
 test "a run warns just if the sheet before it was made with other options" with scenarios {
   set_time_limit(120s)
   (before, now) = (each_set(), each_set())
-  number = each(1, 91, 200, 201, 999_999)  // With three increases, 91 doesn't have its own square.
+  number = each(1, 91, 200, 201, 999_999)  // With three increases, 91 loses its original square.
   name = "49-{number.zero_pad(3)}"
   with_tool(() => {
     expect run_command("out --seed 49 {before} --from {number}").exit_code == 0

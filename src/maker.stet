@@ -1,7 +1,7 @@
 // Makes a question for a plan of three rules.
 //
-// That takes two passes. `make` finds the square that the first edition had, which tutors may have
-// handed out. `revise` then replaces it, but only if a newer reading leads to a wrong choice.
+// `start` deals the choices and searches for a square that leads to one of them. If that square
+// won't do, the search can be carried on, and `finish` does so until it has a question.
 import random { Rng }
 import ./choices { ChoiceIndex, Choices }
 import ./panels { Panel, Value }
@@ -13,15 +13,10 @@ import ./tracks
 // A rule for the shape, one for the count or the places, and one for the shading.
 pub type Plan = [Rule; 3]
 
-// The readings that the first edition tried.
-const first_readings: [Reading; 3] = [:same_total, :own_step, :same_steps]
-
-// A question as the first edition had it. `rng` is where the search for its square stopped.
-//
-// `is_mended` says that an earlier draft was discarded only because one of that edition's readings
-// led to a wrong choice. Tutors may have that draft's sheet, from before any reading was tried.
-pub type Made { pub readonly draft: Draft, pub readonly is_mended: Bool, rng: Rng }
-  claim @draft.is_sound() and @draft.withstands(first_readings)
+// A search for one question's square. `draft` has the latest that it found, and `rng` is where it
+// stopped.
+pub type Search { pub readonly draft: Draft, rng: Rng }
+  claim @draft.is_sound()
 
 // The three rules of a plan overwrite all of this.
 const blank = Panel { shape: :circle, places: 0, shading: :white }
@@ -76,103 +71,82 @@ fn is_in_lockstep(plan: Plan, visible: Visible) -> Bool {
 // squares than a set will take. So only a bug uses these up.
 const max_drafts = 100_000
 
-// Builds a square that leads to one of the choices, and isn't taken.
+// Builds a square that leads to one of the choices, withstands the heeded readings and isn't taken.
 fn lead_to(
   edit rng: Rng,
   plan: Plan,
   dealt: Choices,
   answer: ChoiceIndex,
+  heeded: [Reading],
   taken: [Visible],
-) -> Made {
+) -> Search {
   // A discarded draft doesn't deal or draw again, or the answers whose squares are easier to make
   // would turn up more often.
   claim result.draft.choices.panels == dealt.panels and result.draft.answer == answer
   claim result.draft.rules == plan
-  claim not taken.has(result.draft.visible)
-  claim result.is_mended == Draft.flaw returned some(:arguable(_))
+  claim result.draft.withstands(heeded) and not taken.has(result.draft.visible)
 
-  var is_mended = false
   for _ in 0..max_drafts {
     visible = invent_square(edit rng, plan, dealt, dealt.panels[answer])
     if is_in_lockstep(plan, visible) or taken.has(visible) { continue }
     draft = Draft { visible, choices: dealt, rules: plan, answer }
-    flaw = draft.flaw(first_readings) else return Made { draft, is_mended, rng }
-    match flaw {
-      :ambiguous(_) | :gameable => {}
-      :arguable(_) => is_mended = true
-      :not_one_right => panic("the square was made to lead to the answer")
-    }
+    flaw = draft.flaw(heeded) else return Search { draft, rng }
+    if flaw is :not_one_right { panic("the square was made to lead to the answer") }
   }
 
   panic("every square that leads to this answer is discarded")
 }
 
 // The choices come first, then the answer is drawn from them by lot, and only then is a square made
-// to lead to it. So nothing about the choices says which is right.
-pub fn make(edit rng: Rng, plan: Plan, taken: [Visible] = []) -> Made {
+// to lead to it. So nothing about the choices says which is right. No reading is heeded yet.
+pub fn start(edit rng: Rng, plan: Plan) -> Search {
   claim terminates
   claim result.draft.rules == plan
-  claim not taken.has(result.draft.visible)
 
   // There's one deal and one search, whose draft is returned whatever it looks like.
   claim deal_choices.calls.size == 1 and lead_to.calls.size == 1
   claim last deal_choices returned offered
-    and last lead_to(_, _, _, drawn, _) returned _
+    and last lead_to(_, _, _, drawn, _, _) returned _
     and result.draft.choices.panels == offered.panels
     and result.draft.answer == drawn
 
   dealt = deal_choices(edit rng, plan)
   answer = rng.below(8)
-  lead_to(edit rng, plan, dealt, answer, taken)
+  lead_to(edit rng, plan, dealt, answer, heeded: [], taken: [])
 }
 
-// Whether a question is this one, with another square just if a newer reading calls for that.
-pub spec fn Made.is_revised_as(self, question: Question) -> Bool {
+// Whether two searches have the same choices, rules and letter.
+pub spec fn Search.is_same_question(self, other: Search) -> Bool {
+  other.draft.choices.panels == @draft.choices.panels
+    and other.draft.rules == @draft.rules
+    and other.draft.answer == @draft.answer
+}
+
+// Goes on to the next square that withstands these readings and isn't taken.
+pub fn Search.next(self, heeded: [Reading], taken: [Visible]) -> Search {
+  claim terminates
+  claim @is_same_question(result)
+  claim result.draft.withstands(heeded) and not taken.has(result.draft.visible)
+
+  var rng = @rng
+  lead_to(edit rng, @draft.rules, @draft.choices, @draft.answer, heeded, taken)
+}
+
+// Whether a question is this draft, with another square just if a reading calls for that.
+pub spec fn Search.is_finished_as(self, question: Question) -> Bool {
   question.choices.panels == @draft.choices.panels
     and question.rules == @draft.rules
     and question.answer == @draft.answer
     and (question.visible == @draft.visible) == @draft.withstands(Reading.all)
 }
 
-// If the question needs another square, this carries on the search for one that isn't taken.
-pub fn Made.revise(self, taken: [Visible] = []) -> Question {
+// If any reading leads to a wrong choice, the question gets another square, which isn't taken.
+pub fn Search.finish(self, taken: [Visible] = []) -> Question {
   claim terminates
-  claim @is_revised_as(result)
+  claim @is_finished_as(result)
   claim result.visible == @draft.visible or not taken.has(result.visible)
 
-  var rng = @rng, draft = @draft
-  for _ in 0..max_drafts {
-    return draft.check() catch _ {
-      draft = lead_to(edit rng, @draft.rules, @draft.choices, @draft.answer, taken).draft
-      continue
-    }
+  @draft.check() catch _ {
+    @next(Reading.all, taken).draft.check() catch _ { panic("the search heeded every reading") }
   }
-
-  panic("every square that leads to this answer has a second answer")
-}
-
-// Revises questions whose squares all differ. One that gets another square takes nobody else's.
-pub fn revise_all(set: [Made]) -> List<Question> {
-  proved require every i in 0..set.size, j in 0..i { set[i].draft.visible != set[j].draft.visible }
-  claim result.size == set.size
-  claim every i, question in result { set[i].is_revised_as(question) }
-  claim every i in 0..result.size, j in 0..i { result[i].visible != result[j].visible }
-
-  var taken = set.map(made => made.draft.visible), revised = List<Question>()
-  for at, made in set {
-    invariant revised.size == at
-    invariant every i in 0..at {
-      set[i].is_revised_as(revised[i]) and taken.has(revised[i].visible)
-    }
-
-    invariant every i in 0..at, later in at..set.size {
-      revised[i].visible != set[later].draft.visible
-    }
-
-    question = made.revise(taken)
-    taken.push(question.visible)
-    revised.push(question)
-  }
-
-  revised
 }

@@ -1,6 +1,5 @@
 import random
 import ./panels { Feature }
-import ./readings { Reading }
 import ./rules { Direction, Pattern, applies }
 import ./squares { askable_rules, is_at_least_one_in, with_values }
 
@@ -18,7 +17,7 @@ fn simple_pattern() -> Pattern { each(Pattern.same, :one_of_each, :increase, :de
 test "every mix of rules makes a question" {
   rules = plan(simple_pattern(), each(Pattern.all), simple_pattern(), each(Direction.all))
   var rng = random.new(7)
-  question = make(edit rng, rules).revise()
+  question = start(edit rng, rules).finish()
   for rule in rules {
     expect rule.predict(question.visible) == question.missing_panel().value(rule.feature)
   }
@@ -30,7 +29,7 @@ test "a plan of three steady changes always finds a square" {
   pattern = each(Pattern.increase, :decrease)
   var rng = random.new(7)
   rules = plan(pattern, pattern, pattern, :rows)
-  for _ in 0..300 { expect make(edit rng, rules).revise().rules == rules }
+  for _ in 0..300 { expect start(edit rng, rules).finish().rules == rules }
 }
 
 // A rule, with the answer's value of its feature and the other value that the choices offer.
@@ -130,8 +129,9 @@ fn square_for(edit rng: Rng, offers: [Offer; 3], taken: [Visible]) -> Visible {
     [offers[0].rule, offers[1].rule, offers[2].rule],
     dealt,
     answer,
+    Reading.all,
     taken,
-  ).revise()
+  ).finish()
   expect question.missing_panel() == right
   question.visible
 }
@@ -202,7 +202,7 @@ test "guessing from the choices alone does no better than chance" {
   rules = plan(:increase, each(Pattern.increase, :sum, :difference, :overlay), :decrease, :rows)
   var rng = random.new(7), by_letter = [0; 8], by_rank = [0; 8]
   for _ in 0..4000 {
-    question = make(edit rng, rules).revise()
+    question = start(edit rng, rules).finish()
     by_letter[question.answer] += 1
 
     // This covers "most figures, most corners and darkest", and each of its opposites.
@@ -218,7 +218,7 @@ test "guessing from the choices alone does no better than chance" {
 
 test "when shape and shading are both one of each, a shape doesn't tell its shading" (seed: Int) {
   var rng = random.new(seed)
-  question = make(edit rng, plan(:one_of_each, :one_of_each, :one_of_each, :rows)).revise()
+  question = start(edit rng, plan(:one_of_each, :one_of_each, :one_of_each, :rows)).finish()
   expect Set.of(question.visible.map(panel => (panel.shape, panel.shading))).size == 8
 }
 
@@ -226,7 +226,7 @@ test "when shape and shading are both one of each, a shape doesn't tell its shad
 fn win_rate(rules: Plan, score: fn(Visible, Panel) -> Int) -> F64 {
   var rng = random.new(7), wins = 0.0
   for _ in 0..500 {
-    question = make(edit rng, rules).revise()
+    question = start(edit rng, rules).finish()
     scores = question.choices.panels.map(panel => score(question.visible, panel))
     mine = scores[question.answer]
     if scores.max() == mine { wins += 1.0 / F64(scores.count(other => other == mine)) }

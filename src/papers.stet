@@ -1,8 +1,9 @@
 // Makes the questions of a practice paper, which is one set that runs through the levels.
 import random { Rng }
 import xxh
+import ./history
 import ./levels { BasicPattern, Level, Request, count_patterns }
-import ./maker { Made }
+import ./maker { Search }
 import ./mixes { Mix }
 import ./questions { Question }
 import ./rules { Pattern, Visible }
@@ -68,24 +69,20 @@ fn Paper.request(self, number: Int) -> Request {
   Request { level, shape: @shape, count, shading: @shading }
 }
 
-fn Paper.make(self, number: Int, earlier: [Visible]) -> Made {
+// Starts the search for the question with this number.
+fn Paper.original(self, number: Int) -> Search {
   claim @request(number).is_met_by(result.draft.rules)
-  claim not earlier.has(result.draft.visible)
 
   var rng = @stream("question {number}")
   plan = @request(number).plan(edit rng)
-  maker.make(edit rng, plan, earlier)
+  maker.start(edit rng, plan)
 }
 
-// Returns the questions as they were before the second edition's readings.
-fn Paper.first_edition(self) -> List<Made> {
+pub fn Paper.originals(self) -> List<Search> {
   claim result.size == @mix.total()
-  claim every i, made in result { @request(i + 1).is_met_by(made.draft.rules) }
-  claim every i in 0..result.size, j in 0..i { result[i].draft.visible != result[j].draft.visible }
+  claim every i, search in result { @request(i + 1).is_met_by(search.draft.rules) }
 
-  var set = List<Made>()
-  for i in 0..@mix.total() { set.push(@make(i + 1, set.map(made => made.draft.visible))) }
-  set
+  List.filled_by(@mix.total(), i => @original(i + 1))
 }
 
 // Returns the questions in the order of their numbers.
@@ -98,7 +95,7 @@ pub fn Paper.questions(self) -> List<Question> uses nothing {
   claim every i in 0..result.size, j in 0..i { result[i].visible != result[j].visible }
 
   // A paper that's been handed out only changes where it had a second answer.
-  claim every i, made in @first_edition() { made.is_revised_as(result[i]) }
+  claim result == history.settle(@originals(), handed_out: :interims)
 
-  maker.revise_all(@first_edition())
+  history.settle(@originals(), handed_out: :interims)
 }

@@ -62,27 +62,13 @@ test "no square comes twice, even across levels, and avoiding one changes no let
     squares = made.map(question => question.visible)
     expect Set.of(squares).size == 60
     for i in 30..60 {
-      alone = paper.make(i + 1, []).draft
+      alone = paper.original(i + 1).finish()
       expect alone.answer == made[i].answer
       if squares[..30].has(alone.visible) { across_levels += 1 }
     }
   }
 
   expect across_levels > 0
-}
-
-test "a revised question passes over another's square, whether that comes earlier or later" {
-  (seed, number, other) = each((117, 37, 22), (4952, 40, 60))
-  paper = Paper {
-    ..paper_of(seed, 0, 60, 0),
-    shape: :increase,
-    count: :difference,
-    shading: :increase,
-  }
-
-  squares = paper.questions().map(question => question.visible)
-  next = paper.first_edition()[number - 1].revise().visible
-  expect squares[other - 1] == next and squares[number - 1] != next
 }
 
 fn answers(set: [Question]) -> List<ChoiceIndex> { set.map(question => question.answer) }
