@@ -1,6 +1,4 @@
 // A question, and the checks that a draft has to pass to become one.
-part proofs/questions
-
 import ./choices { ChoiceIndex, Choices, alike }
 import ./panels { Feature, Panel }
 import ./readings { Reading, fits }
@@ -35,91 +33,12 @@ pub type Question {
   claim every choice in 0..8 {
     obeys_all(@rules, @visible, @choices.panels[choice]) == (choice == @answer)
   }
-  // However a student counts the most common features among the visible panels, some wrong choice
-  // scores as much as the answer does.
-  claim every tally: Tally {
-    any choice in 0..8 {
-      choice != @answer
-        and score(tally, @visible, @choices.panels[choice])
-          >= score(tally, @visible, @choices.panels[@answer])
-    }
-  }
-  // Nor does it help to count only some features, or to give some more weight than others.
+  // Among the visible panels, some wrong choice is at least as common as the answer in every
+  // feature. So it scores as much, whichever features a student counts and however each is weighed.
   claim has_match(@visible, @choices.panels, @choices.panels[@answer])
-
-// Whether each choice that a reading leads to, if it's tried, has the answer's count or places.
-spec fn is_harmless(
-  reading: Reading,
-  stated: [Rule; 3],
-  visible: Visible,
-  panels: [Panel; 8],
-  answer: Panel,
-) -> Bool {
-  every direction: Direction {
-    every panel in panels {
-      if reading.is_tried(stated)
-          and fits(reading, direction, visible, panel.value(reading.feature)) {
-        panel.value(reading.feature) == answer.value(reading.feature)
-      }
-    }
-  }
-}
-
-// Whether one panel is at least as common as another among the visible ones, in all four features.
-spec fn is_as_common(visible: Visible, panel: Panel, other: Panel) -> Bool {
-  alike(visible, panel, :shape) >= alike(visible, other, :shape)
-    and alike(visible, panel, :count) >= alike(visible, other, :count)
-    and alike(visible, panel, :places) >= alike(visible, other, :places)
-    and alike(visible, panel, :shading) >= alike(visible, other, :shading)
-}
-
-spec fn has_match(visible: Visible, panels: [Panel; 8], answer: Panel) -> Bool {
-  any panel in panels { panel != answer and is_as_common(visible, panel, answer) }
-}
-
-// What a student counts along with shape and shading. Counting less always gives a tie, since the
-// choices come in every mix.
-type Tally = count | places | count_and_places
-
-spec fn score(tally: Tally, visible: Visible, panel: Panel) -> Int {
-  alike(visible, panel, :shape) + alike(visible, panel, :shading) + match tally {
-    :count => alike(visible, panel, :count)
-    :places => alike(visible, panel, :places)
-    :count_and_places => alike(visible, panel, :count) + alike(visible, panel, :places)
-  }
-}
 
 spec fn obeys_all(stated: [Rule], visible: Visible, panel: Panel) -> Bool {
   every rule in stated { obeys(rule, visible, panel.value(rule.feature)) }
-}
-
-// How many times one of the visible panels matches this one in a feature that the tally counts.
-fn resemblance(tally: Tally, visible: Visible, panel: Panel) -> Int {
-  claim result == score(tally, visible, panel)
-
-  var total = sightings(visible, panel, :shape) + sightings(visible, panel, :shading)
-  if tally != :places { total += sightings(visible, panel, :count) }
-  if tally != :count { total += sightings(visible, panel, :places) }
-  total
-}
-
-fn sightings(visible: Visible, panel: Panel, feature: Feature) -> Int {
-  visible.count(seen => seen.value(feature) == panel.value(feature))
-}
-
-// Whether the answer is the only choice with the top score.
-fn stands_out(tally: Tally, visible: Visible, panels: [Panel; 8], answer: ChoiceIndex) -> Bool {
-  claim result == every choice in 0..8 {
-    choice == answer
-      or score(tally, visible, panels[choice]) < score(tally, visible, panels[answer])
-  }
-
-  to_match = resemblance(tally, visible, panels[answer])
-  for choice, panel in panels {
-    if choice != answer and resemblance(tally, visible, panel) >= to_match { return false }
-  }
-
-  true
 }
 
 fn is_broken(rule: Rule, visible: Visible, panel: Panel) -> Bool {
@@ -158,6 +77,24 @@ fn rival_rule(visible: Visible, answer: Panel) -> Rule? {
   none
 }
 
+// Whether each choice that a reading leads to, if it's tried, has the answer's count or places.
+spec fn is_harmless(
+  reading: Reading,
+  stated: [Rule; 3],
+  visible: Visible,
+  panels: [Panel; 8],
+  answer: Panel,
+) -> Bool {
+  every direction: Direction {
+    every panel in panels {
+      if reading.is_tried(stated)
+          and fits(reading, direction, visible, panel.value(reading.feature)) {
+        panel.value(reading.feature) == answer.value(reading.feature)
+      }
+    }
+  }
+}
+
 // Whether none of these readings leads to a wrong choice.
 pub spec fn Draft.withstands(self, heeded: [Reading]) -> Bool {
   every reading in heeded {
@@ -190,23 +127,35 @@ pub fn Draft.rival_reading(self, heeded: [Reading]) -> Reading? {
   heeded.first_where(reading => @is_misled_by(reading))
 }
 
-// Whether some tally singles out the answer.
-fn is_gameable(visible: Visible, offered: Choices, answer: ChoiceIndex) -> Bool {
-  claim result == not has_match(visible, offered.panels, offered.panels[answer])
+// Whether one panel is at least as common as another among the visible ones, in all four features.
+spec fn is_as_common(visible: Visible, panel: Panel, other: Panel) -> Bool {
+  alike(visible, panel, :shape) >= alike(visible, other, :shape)
+    and alike(visible, panel, :count) >= alike(visible, other, :count)
+    and alike(visible, panel, :places) >= alike(visible, other, :places)
+    and alike(visible, panel, :shading) >= alike(visible, other, :shading)
+}
 
-  panels = offered.panels
-  prove every i in 0..8, j in 0..8 {
-    if i != answer
-        and j != answer
-        and score(:count, visible, panels[i]) >= score(:count, visible, panels[answer])
-        and score(:places, visible, panels[j]) >= score(:places, visible, panels[answer]) {
-      has_match(visible, panels, panels[answer])
-    }
-  } by {
-    two_tallies_are_enough(visible, offered, panels[answer], panels[i], panels[j])
+spec fn has_match(visible: Visible, panels: [Panel; 8], answer: Panel) -> Bool {
+  any panel in panels { panel != answer and is_as_common(visible, panel, answer) }
+}
+
+fn sightings(visible: Visible, panel: Panel, feature: Feature) -> Int {
+  visible.count(seen => seen.value(feature) == panel.value(feature))
+}
+
+// Whether each wrong choice has a feature that's seen less often than the answer's.
+fn is_gameable(visible: Visible, panels: [Panel; 8], answer: Panel) -> Bool {
+  claim result == not has_match(visible, panels, answer)
+
+  for panel in panels {
+    if panel == answer { continue }
+    is_rarer = Feature.all.any(
+      feature => sightings(visible, panel, feature) < sightings(visible, answer, feature)
+    )
+    if not is_rarer { return false }
   }
 
-  Tally.all.any(tally => stands_out(tally, visible, panels, answer))
+  true
 }
 
 // Whether a draft is all that a question has to be, leaving the readings aside.
@@ -233,7 +182,7 @@ pub fn Draft.flaw(self, heeded: [Reading]) -> Flaw? {
     if is_right != (choice == @answer) { return :not_one_right }
   }
 
-  if is_gameable(@visible, @choices, @answer) { return :gameable }
+  if is_gameable(@visible, panels, answer) { return :gameable }
   if @rival_reading(heeded) is some(reading) { return :arguable(reading) }
 
   none
