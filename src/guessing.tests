@@ -1,5 +1,6 @@
 // How well a student can do by a trick, without working out the rules. Chance is 12.5%.
 import ./levels { Request }
+import ./named_rules { NamedRules }
 import ./panels { Feature, Panel }
 import ./questions { Question }
 import ./rules { Visible }
@@ -48,7 +49,7 @@ test "each trick is right as often as README.md says" {
     (Request { level: :medium }, [5, 23, 12, 31, 27]),
     (Request { level: :hard }, [6, 19, 12, 40, 26]),
     (three_increases, [4, 29, 5, 70, 13]),
-    (Request { level: :easy, count: :same }, [0, 15, 33, 0, 100]),
+    (Request { level: :easy, named: NamedRules { count: :same } }, [0, 15, 33, 0, 100]),
   )
   set = set_of(request, 7, 3000)
   for i, trick in Trick.all {

@@ -1,9 +1,13 @@
 import ./levels { Request }
 import ./mixes { Mix }
+import ./named_rules { NamedRules }
 import ./papers { Paper }
 import ./sets { set_of, three_increases }
 
-const differences = Request { ..three_increases, count: :difference }
+const differences = Request {
+  level: :medium,
+  named: NamedRules { ..three_increases.named, count: :difference },
+}
 
 test "an interim square passes over a later question's original" {
   // The first would be a repeat, and the second would have a second answer.
@@ -24,14 +28,7 @@ test "a final square passes over another question's, whether that comes earlier 
 
 test "a paper's final square passes over another question's too" {
   (seed, number, other) = each((117, 37, 22), (4952, 40, 60))
-  paper = Paper {
-    seed,
-    mix: Mix { easy: 0, medium: 60, hard: 0 },
-    shape: :increase,
-    count: :difference,
-    shading: :increase,
-  }
-
+  paper = Paper { seed, mix: Mix { easy: 0, medium: 60, hard: 0 }, named: differences.named }
   squares = paper.questions().map(question => question.visible)
   next = interims(paper.originals(), :interims)[number - 1].finish().visible
   expect squares[other - 1] == next and squares[number - 1] != next

@@ -3,6 +3,7 @@ import random { Rng }
 import xxh
 import ./history
 import ./maker { Plan, Search }
+import ./named_rules { BasicPattern, NamedRules }
 import ./panels { Feature }
 import ./questions { Question }
 import ./rules { Direction, Pattern, Rule, Visible, applies }
@@ -14,21 +15,8 @@ pub table Level | title: Str {
   hard          | "Hard"
 }
 
-// The patterns that a question may give to its shape or its shading.
-pub table BasicPattern | pattern: Pattern {
-  same                 | :same
-  one_of_each          | :one_of_each
-  increase             | :increase
-  decrease             | :decrease
-}
-
-// What the tutor asks for. The level chooses each pattern that isn't given.
-pub data Request {
-  level: Level,
-  shape: BasicPattern? = none,
-  count: Pattern? = none,
-  shading: BasicPattern? = none,
-}
+// What the tutor asks for. The level chooses each rule that isn't named.
+pub data Request { level: Level, named: NamedRules = NamedRules {} }
 
 fn basic_patterns(level: Level) -> List<BasicPattern> {
   match level {
@@ -60,17 +48,17 @@ pub spec fn Request.is_met_by(self, plan: Plan) -> Bool {
     and figures.feature is :count | :places
     and shading.feature == :shading
     and (every rule in plan { applies(rule.pattern, rule.feature) })
-    and (@shape is none or @shape?.pattern == shape.pattern)
-    and (@count is none or @count == figures.pattern)
-    and (@shading is none or @shading?.pattern == shading.pattern)
+    and (@named.shape is none or @named.shape?.pattern == shape.pattern)
+    and (@named.count is none or @named.count == figures.pattern)
+    and (@named.shading is none or @named.shading?.pattern == shading.pattern)
 }
 
 pub fn Request.plan(self, edit rng: Rng) -> Plan {
   claim @is_met_by(result)
 
-  shape = @shape else pick(edit rng, basic_patterns(@level))
-  count = @count else pick(edit rng, count_patterns(@level))
-  shading = @shading else pick(edit rng, basic_patterns(@level))
+  shape = @named.shape else pick(edit rng, basic_patterns(@level))
+  count = @named.count else pick(edit rng, count_patterns(@level))
+  shading = @named.shading else pick(edit rng, basic_patterns(@level))
   figures: Feature = if applies(count, :count) { :count } else { :places }
   [
     Rule { feature: :shape, pattern: shape.pattern, direction: direction(edit rng, @level) },
@@ -86,8 +74,7 @@ fn Request.stream(self, seed: Int, number: Int) -> Rng {
   if self == (Request { level: :medium }) { return random.stream(seed, number) }
 
   // Any change to this text gives every other request new questions.
-  named = "{@shape?.name else "-"} {@count?.name else "-"} {@shading?.name else "-"}"
-  random.new(xxh.xxh64("{seed} {number} {@level.name} {named}"))
+  random.new(xxh.xxh64("{seed} {number} {@level.name} {@named.stream_text()}"))
 }
 
 // Starts the search for the question with this number, counting from 1.

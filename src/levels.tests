@@ -11,9 +11,9 @@ test "any request gives known rules, and a question with the patterns that it na
   plan = request.plan(edit rng)
   [shape, count, shading] = maker.start(edit rng, plan).finish().rules
   expect plan.all(rule => applies(rule.pattern, rule.feature))
-  if request.shape is some(named) { expect shape.pattern.name == named.name }
-  if request.count is some(pattern) { expect count.pattern == pattern }
-  if request.shading is some(named) { expect shading.pattern.name == named.name }
+  if request.named.shape is some(named) { expect shape.pattern.name == named.name }
+  if request.named.count is some(pattern) { expect count.pattern == pattern }
+  if request.named.shading is some(named) { expect shading.pattern.name == named.name }
 }
 
 // Returns the names of all the patterns and directions that turn up at a level.
@@ -52,7 +52,7 @@ fn all_requests() -> List<Request> {
     for shape in unnamed_or(BasicPattern.all) {
       for count in unnamed_or(Pattern.all) {
         for shading in unnamed_or(BasicPattern.all) {
-          requests.push(Request { level, shape, count, shading })
+          requests.push(Request { level, named: NamedRules { shape, count, shading } })
         }
       }
     }

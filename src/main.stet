@@ -8,26 +8,24 @@ import system
 import ./booklet
 import ./choices { letter }
 import ./key
-import ./levels { BasicPattern, Level, LooseSet, Request }
+import ./levels { Level, LooseSet, Request }
 import ./mixes { Mix }
+import ./named_rules { NamedRules }
 import ./paper_key
 import ./papers { Paper }
-import ./rules { Pattern }
 import ./saving { Kind, Taken }
 import ./sheet
 import ./student_paper { Puzzle }
 
 // Makes three-by-three picture reasoning questions, and saves each one and its key as SVG.
 data Options {
-  folder: cli.File,        // where to save them
-  questions: Positive?,    // how many to make (1 by default)
-  from: Start?,            // start at this question of the set (1 by default, and needs --seed)
-  paper: Mix?,             // make one paper in HTML instead, with this many questions at each level
-  seed: Seed?,             // the same seed and options make the same questions (random by default)
-  level: Level?,           // how hard the rules are (medium by default)
-  shape: BasicPattern?,    // the shape's rule, in place of the level's
-  count: Pattern?,         // the rule for the count or the places, in place of the level's
-  shading: BasicPattern?,  // the shading's rule, in place of the level's
+  folder: cli.File,      // where to save them
+  questions: Positive?,  // how many to make (1 by default)
+  from: Start?,          // start at this question of the set (1 by default, and needs --seed)
+  paper: Mix?,           // make one paper in HTML instead, with this many questions at each level
+  seed: Seed?,           // the same seed and options make the same questions (random by default)
+  level: Level?,         // how hard the rules are (medium by default)
+  named: NamedRules,
 }
   where paper is none or questions is none, "--paper can't go with -n, since it says how many",
     paper is none or level is none, "--paper can't go with --level, since it gives the levels",
@@ -38,10 +36,7 @@ Options is cli.Cli {
   folder as "FOLDER",
   questions as "-n --questions",
   paper as "--paper EASY,MEDIUM,HARD",
-  level as "--level",
-  shape as "--shape",
-  count as "--count",
-  shading as "--shading"
+  level as "--level"
 }
 
 type Positive = Int where it >= 1, "must be at least 1"
@@ -87,8 +82,7 @@ fn save_loose(options: Options) {
       and source == made
       and name == "{from_seed}-{nth.zero_pad(3)}"
       and (options.seed is none or options.seed == from_seed)
-      and (asked.level, asked.shape, asked.count, asked.shading)
-        == (options.level else :medium, options.shape, options.count, options.shading)
+      and (asked.level, asked.named) == (options.level else :medium, options.named)
   }
 
   // No two of the first 200 sheets show the same square.
@@ -120,12 +114,7 @@ fn save_loose(options: Options) {
 
   folder = options.folder.path()
   seed = options.choose_seed()
-  request = Request {
-    level: options.level else :medium,
-    shape: options.shape,
-    count: options.count,
-    shading: options.shading,
-  }
+  request = Request { level: options.level else :medium, named: options.named }
 
   io.make_folders(folder)
   first = options.from else 1
@@ -153,8 +142,7 @@ fn save_paper(options: Options, mix: Mix) {
   claim Paper.questions.calls.size == 1
   claim before Paper.questions(asked) {
     (options.seed is none or options.seed == asked.seed)
-      and (asked.mix, asked.shape, asked.count, asked.shading)
-        == (mix, options.shape, options.count, options.shading)
+      and (asked.mix, asked.named) == (mix, options.named)
   }
 
   // Both files are drawn from its questions in the same order, and the student's from just what a
@@ -185,14 +173,7 @@ fn save_paper(options: Options, mix: Mix) {
   claim before Console.print(_) { saving.save_pair returned _ }
   claim if succeeds { Console.print.calls.size == 2 }
 
-  paper = Paper {
-    seed: options.choose_seed(),
-    mix,
-    shape: options.shape,
-    count: options.count,
-    shading: options.shading,
-  }
-
+  paper = Paper { seed: options.choose_seed(), mix, named: options.named }
   name = paper.name()
   set = paper.questions()
   pages = student_paper.pages(set.map(question => Puzzle {

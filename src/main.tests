@@ -219,7 +219,7 @@ fn OldSheet.name(self) -> Text { "{@seed}-{@number.zero_pad(3)}" }
 
 // The options that ask for just this question, if it names no rule but the count's.
 fn OldSheet.options(self) -> Text {
-  named = @request.count.map(pattern => "--count {pattern.name}") else ""
+  named = @request.named.count.map(pattern => "--count {pattern.name}") else ""
   "--seed {@seed} --level {@request.level.name} --from {@number} {named}"
 }
 
@@ -319,7 +319,7 @@ const first_plus_one = OldSheet {
   checksum: 0x831ed5c3,
 }
 
-const hard_turns = Request { level: :hard, count: :turn }
+const hard_turns = Request { level: :hard, named: NamedRules { count: :turn } }
 
 // In each row, mirroring the first arrangement from left to right leads to E.
 const first_mirrored = OldSheet {

@@ -1,3 +1,4 @@
+import ./named_rules { NamedRules }
 import ./papers { Paper }
 
 // Returns each piece of text on a page, in order.
@@ -10,7 +11,8 @@ fn words_on(page: Html) -> List<Text> {
 
 test "the marking list has a line for each question, and a score for each level that it has" {
   mix = Mix { easy: 2, medium: 1, hard: 0 }
-  set = Paper { seed: 7, mix, shape: :one_of_each, count: :turn, shading: :same }.questions()
+  named = NamedRules { shape: :one_of_each, count: :turn, shading: :same }
+  set = Paper { seed: 7, mix, named }.questions()
   [first, second, third] = set.map(question => letter(question.answer)) else panic("three")
   expect words_on(pages(mix, set)[0]).join("|")
     == [

@@ -2,20 +2,15 @@
 import random { Rng }
 import xxh
 import ./history
-import ./levels { BasicPattern, Level, Request, count_patterns }
+import ./levels { Level, Request, count_patterns }
 import ./maker { Search }
 import ./mixes { Mix }
+import ./named_rules { NamedRules }
 import ./questions { Question }
 import ./rules { Pattern, Visible }
 
-// What the tutor asks for. A pattern that's given goes to every question.
-pub data Paper {
-  seed: Int,
-  mix: Mix,
-  shape: BasicPattern? = none,
-  count: Pattern? = none,
-  shading: BasicPattern? = none,
-}
+// What the tutor asks for. A named rule goes to every question.
+pub data Paper { seed: Int, mix: Mix, named: NamedRules = NamedRules {} }
 
 pub fn Paper.name(self) -> Text { "{@seed}-paper-{@mix.easy}-{@mix.medium}-{@mix.hard}" }
 
@@ -23,8 +18,7 @@ pub fn Paper.name(self) -> Text { "{@seed}-paper-{@mix.easy}-{@mix.medium}-{@mix
 // paper's key would give away the answers to another.
 fn Paper.stream(self, purpose: Str) -> Rng {
   // Any change to this text gives every paper new questions.
-  named = "{@shape?.name else "-"} {@count?.name else "-"} {@shading?.name else "-"}"
-  random.new(xxh.xxh64("{@name()} {named} {purpose}"))
+  random.new(xxh.xxh64("{@name()} {@named.stream_text()} {purpose}"))
 }
 
 // Returns a level's count patterns in the order of one of its rounds, counting from 0.
@@ -61,12 +55,13 @@ pub proof fn a_round_repeats_no_pattern(paper: Paper, level: Level, earlier: Int
 // Returns what's asked of the question with this number, counting from 1.
 fn Paper.request(self, number: Int) -> Request {
   claim result.level == @mix.level_of(number)
-  claim (result.shape, result.shading) == (@shape, @shading)
-  claim result.count == (@count else @dealt(result.level, number - 1 - @mix.before(result.level)))
+  claim (result.named.shape, result.named.shading) == (@named.shape, @named.shading)
+  claim result.named.count
+    == (@named.count else @dealt(result.level, number - 1 - @mix.before(result.level)))
 
   level = @mix.level_of(number)
-  count = @count else @dealt(level, number - 1 - @mix.before(level))
-  Request { level, shape: @shape, count, shading: @shading }
+  count = @named.count else @dealt(level, number - 1 - @mix.before(level))
+  Request { level, named: NamedRules { ..@named, count } }
 }
 
 // Starts the search for the question with this number.

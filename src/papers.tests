@@ -1,5 +1,6 @@
 import ./choices { ChoiceIndex }
-import ./sets { set_of }
+import ./named_rules { BasicPattern }
+import ./sets { set_of, three_increases }
 
 fn paper_of(seed: Int, easy: Int, medium: Int, hard: Int) -> Paper {
   Paper { seed, mix: Mix { easy, medium, hard } }
@@ -42,22 +43,16 @@ test "each round is shuffled afresh" {
 test "a named rule goes to every question" (paper: Paper) {
   for question in paper.questions() {
     [shape, count, shading] = question.rules
-    if paper.shape is some(named) { expect shape.pattern.name == named.name }
-    if paper.count is some(named) { expect count.pattern == named }
-    if paper.shading is some(named) { expect shading.pattern.name == named.name }
+    if paper.named.shape is some(named) { expect shape.pattern.name == named.name }
+    if paper.named.count is some(named) { expect count.pattern == named }
+    if paper.named.shading is some(named) { expect shading.pattern.name == named.name }
   }
 }
 
 test "no square comes twice, even across levels, and avoiding one changes no letter" {
   var across_levels = 0
   for seed in 0..100 {
-    paper = Paper {
-      ..paper_of(seed, 30, 30, 0),
-      shape: :increase,
-      count: :increase,
-      shading: :increase,
-    }
-
+    paper = Paper { ..paper_of(seed, 30, 30, 0), named: three_increases.named }
     made = paper.questions()
     squares = made.map(question => question.visible)
     expect Set.of(squares).size == 60
@@ -81,10 +76,10 @@ test "a paper's letters agree only by chance with another paper's, or a loose se
     others.push(paper_of(7, easy, medium, 60 - easy - medium))
   }
 
-  for count in Pattern.all { others.push(Paper { ..base, count }) }
-  for named in BasicPattern.all {
-    others.push(Paper { ..base, shape: named })
-    others.push(Paper { ..base, shading: named })
+  for count in Pattern.all { others.push(Paper { ..base, named: NamedRules { count } }) }
+  for pattern in BasicPattern.all {
+    others.push(Paper { ..base, named: NamedRules { shape: pattern } })
+    others.push(Paper { ..base, named: NamedRules { shading: pattern } })
   }
 
   sets = others.map(paper => answers(paper.questions()))

@@ -1,12 +1,11 @@
 // Sets of questions for tests, made as the command makes them.
 import ./levels { Request }
+import ./named_rules { NamedRules }
 import ./questions { Question }
 
 pub const three_increases = Request {
   level: :medium,
-  shape: :increase,
-  count: :increase,
-  shading: :increase,
+  named: NamedRules { shape: :increase, count: :increase, shading: :increase },
 }
 
 pub fn set_of(request: Request, seed: Int, count: Size) -> List<Question> {
