@@ -18,7 +18,7 @@ pub type Choices { pub readonly panels: [Panel; 8] }
   }
   // No two choices are the same.
   claim every panel in @panels { @panels.count(other => other == panel) == 1 }
-  // They come in every mix: any choice can be given another's shape, places or shading.
+  // They come in every combination: any choice can be given another's shape, places or shading.
   claim every a in @panels, b in @panels {
     @panels.has(Panel { ..a, shape: b.shape })
       and @panels.has(Panel { ..a, places: b.places })
@@ -29,7 +29,7 @@ pub type Choices { pub readonly panels: [Panel; 8] }
     a.places == b.places or b.places == c.places or a.places == c.places
   }
 
-fn mixes(one: Panel, other: Panel) -> [Panel; 8] {
+fn combinations(one: Panel, other: Panel) -> [Panel; 8] {
   [
     one,
     Panel { ..one, shape: other.shape },
@@ -42,10 +42,10 @@ fn mixes(one: Panel, other: Panel) -> [Panel; 8] {
   ]
 }
 
-// Each of a feature's two values is in half of the mixes.
-proof fn mixes_are_even(one: Panel, other: Panel, panel: Panel, feature: Feature) {
-  require mixes(one, other).has(panel)
-  claim alike(mixes(one, other), panel, feature)
+// Each of a feature's two values is in half of the combinations.
+proof fn combinations_are_even(one: Panel, other: Panel, panel: Panel, feature: Feature) {
+  require combinations(one, other).has(panel)
+  claim alike(combinations(one, other), panel, feature)
     == if one.value(feature) == other.value(feature) { 8 } else { 4 }
 }
 
@@ -54,11 +54,11 @@ proof fn order_is_ignored(before: [Panel], after: [Panel], panel: Panel, feature
   claim alike(after, panel, feature) == alike(before, panel, feature)
 }
 
-// Returns every mix of two panels' shapes, places and shadings, in a random order.
+// Returns every combination of two panels' shapes, places and shadings, in a random order.
 pub fn Choices.deal(edit rng: random.Rng, one: Panel, other: Panel) -> Choices {
   require one.shape != other.shape, one.places != other.places, one.shading != other.shading
 
-  var panels = mixes(one, other)
+  var panels = combinations(one, other)
   rng.shuffle(edit panels)
   prove every feature: Feature {
     every panel in panels {
@@ -66,8 +66,8 @@ pub fn Choices.deal(edit rng: random.Rng, one: Panel, other: Panel) -> Choices {
         == if one.value(feature) == other.value(feature) { 8 } else { 4 }
     }
   } by {
-    mixes_are_even(one, other, panel, feature)
-    order_is_ignored(mixes(one, other), panels, panel, feature)
+    combinations_are_even(one, other, panel, feature)
+    order_is_ignored(combinations(one, other), panels, panel, feature)
   }
 
   Choices { panels }

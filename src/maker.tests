@@ -14,7 +14,7 @@ fn plan(shape: Pattern, figures: Pattern, shading: Pattern, direction: Direction
 
 fn simple_pattern() -> Pattern { each(Pattern.same, :one_of_each, :increase, :decrease) }
 
-test "every mix of rules makes a question" {
+test "every plan of rules makes a question" {
   rules = plan(simple_pattern(), each(Pattern.all), simple_pattern(), each(Direction.all))
   var rng = random.new(7)
   question = start(edit rng, rules).finish()

@@ -464,7 +464,7 @@ for rule in ["increase", "decrease"]:
 # A turn can seldom be read as a mirror, but the first square that's found for 87-018 can.
 sit(30, 87, "hard", [None, "turn", None])
 
-# Every mix of a level and named rules keeps to them.
+# Every combination of a level and named rules keeps to them.
 for level, *names in product(LEVELS, *([None, *rules] for rules in OPTIONS.values())):
     stated = sit(1, 4, level, names)
     assert all(stated[option] <= rules for option, rules in promised(level, names).items()), (level, names)
