@@ -8,7 +8,8 @@ import system
 import ./booklet
 import ./choices { letter }
 import ./key
-import ./levels { Level, LooseSet, Request }
+import ./levels { Level, Request }
+import ./loose_sets { LooseSet }
 import ./mixes { Mix }
 import ./named_rules { NamedRules }
 import ./paper_key
@@ -47,8 +48,6 @@ fn Options.choose_seed(self) -> Int { @seed else Random.below(1_000_000_000) }
 
 const what_to_check = "Check the level and the named rules."
 
-fn loose_name(seed: Int, number: Int) -> Text { "{seed}-{number.zero_pad(3)}" }
-
 // Warns if the folder has a sheet with this number, and it isn't the set's.
 fn warn_of_another_set(folder: Path, set: LooseSet, number: Int) {
   // It can't stop the run, change a file or print among the answers.
@@ -56,7 +55,7 @@ fn warn_of_another_set(folder: Path, set: LooseSet, number: Int) {
   claim never uses files except [files.read]
   claim never uses Console
 
-  name = loose_name(set.seed, number)
+  name = set.name(number)
   file = "{name}-{Kind.loose.sheet}"
   question = set.question(number)
   if saving.is_known_to_differ(folder, file, sheet.draw(name, question.visible, question.choices)) {
@@ -77,7 +76,7 @@ fn save_loose(options: Options) {
   // A question depends on just its name and the rules that were asked for, and not on how many or
   // on where the run starts.
   claim before saving.save_pair(_, name, _, _, _) {
-    last Request.set(asked, from_seed) returned made
+    last LooseSet.new(asked, from_seed) returned made
       and last LooseSet.question(source, nth) returned _
       and source == made
       and name == "{from_seed}-{nth.zero_pad(3)}"
@@ -118,7 +117,7 @@ fn save_loose(options: Options) {
 
   io.make_folders(folder)
   first = options.from else 1
-  set = request.set(seed)
+  set = LooseSet(request, seed)
   if first > 1 { warn_of_another_set(folder, set, first - 1) }
 
   // This counts the questions, since the largest -n would make the last one's number overflow.
@@ -130,7 +129,7 @@ fn save_loose(options: Options) {
 
     number = first + done
     question = set.question(number)
-    name = loose_name(seed, number)
+    name = set.name(number)
     page = sheet.draw(name, question.visible, question.choices)
     saving.save_pair(folder, name, :loose, page, key.draw(name, question))
     Console.print("{name} {letter(question.answer)}")

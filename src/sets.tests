@@ -1,5 +1,6 @@
 // Sets of questions for tests, made as the command makes them.
 import ./levels { Request }
+import ./loose_sets { LooseSet }
 import ./named_rules { NamedRules }
 import ./questions { Question }
 
@@ -9,6 +10,6 @@ pub const three_increases = Request {
 }
 
 pub fn set_of(request: Request, seed: Int, count: Size) -> List<Question> {
-  set = request.set(seed)
+  set = LooseSet(request, seed)
   List.filled_by(count, i => set.question(i + 1))
 }
