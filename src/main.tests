@@ -4,6 +4,7 @@ import server/scenarios { CommandResult, check_concurrent, read_file, remove_fil
 import ./rules { Visible }
 import ./sets { set_of, three_increases }
 import ./squares { square }
+import ./sheet
 
 fn with_tool(scene: fn()) {
   scenarios.run(main, autostart: false, files: [("plain", "text")], scene)

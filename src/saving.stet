@@ -4,6 +4,9 @@ import io
 // A file is already there, and holds something else.
 pub data Taken { file: Text }
 
+// The advice for a tutor whose folder holds a file that differs from what the options make.
+pub const what_to_check = "Check the level and the named rules."
+
 // How the names of a pair's files end. A paper's "sheet" is the file that has all its questions.
 pub table Kind | sheet: Str       | key: Str {
   loose        | "question.svg"   | "key.svg"
