@@ -1,6 +1,7 @@
 // Binds pages into one HTML file, which a browser prints on A4.
 import markup
-import ./pictures { page_height, page_width, right_aligned_text, text }
+import ./layout { page_height, page_width, right_aligned_text, text }
+import ./paper_shading
 
 // Each page is one picture that has its own margins, so nothing can flow onto another. If a browser
 // adds margins anyway, the picture shrinks to fit. The textures aren't hidden by `display: none`,
@@ -46,7 +47,7 @@ pub fn bind(name: Str, title: Str, pages: [Html]) -> Text {
     {style}
     </head>
     <body>
-    <svg class="textures" width="0" height="0">{pictures.paper_textures()}</svg>
+    <svg class="textures" width="0" height="0">{paper_shading.definitions()}</svg>
     {numbered}</body>
     </html>
 

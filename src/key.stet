@@ -3,8 +3,10 @@
 import markup
 import unicode/wrapping
 import ./choices { ChoiceIndex, letter }
+import ./layout { at, heading, line_across, scaled, text }
+import ./loose_page
 import ./panels { Panel }
-import ./pictures { Style, at, heading, text }
+import ./pictures { Style }
 import ./questions { Question }
 import ./rules { Rule, Visible }
 import ./sentences
@@ -24,7 +26,7 @@ fn wrapped(words: Str, characters: Int) -> List<Text> {
 fn finished_square(question: Question, style: Style) -> Html {
   answer: Html = "{pictures.panel(question.missing_panel(), style)}{pictures.highlight(style)}"
   shown = question.visible.map(panel => pictures.panel(panel, style))
-  pictures.scaled(0.7, pictures.square(shown + [answer]))
+  scaled(0.7, pictures.square(shown + [answer]))
 }
 
 fn rules_column(stated: [Rule], visible: Visible, answer: Panel) -> Html {
@@ -74,7 +76,7 @@ fn choice_row(question: Question, choice: ChoiceIndex, style: Style) -> Html {
   if choice == question.answer { picture.add(pictures.highlight(style)) }
 
   (summary, faults) = verdict(question, choice)
-  "<g class=\"choice\">{pictures.scaled(0.7, picture)}{verdict_lines(summary, faults)}</g>"
+  "<g class=\"choice\">{scaled(0.7, picture)}{verdict_lines(summary, faults)}</g>"
 }
 
 // Returns all of a key but the two lines at its top.
@@ -86,7 +88,7 @@ pub fn body(question: Question, style: Style) -> List<Html> {
       rules_top,
       rules_column(question.rules, question.visible, question.missing_panel()),
     ),
-    pictures.rule_across(dividing_line),
+    line_across(dividing_line),
   ]
   for choice in 0..8 {
     left = 60 + choice % 2 * choice_width
@@ -102,5 +104,5 @@ pub fn draw(name: Str, question: Question) -> Text {
     heading(60, 76, 28, "The answer is {letter(question.answer)}"),
     text(60, 106, 16, "Key to question {name}"),
   ]
-  pictures.page("Key to question {name}", top + body(question, :loose))
+  loose_page.svg_file("Key to question {name}", top + body(question, :loose))
 }

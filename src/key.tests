@@ -110,7 +110,7 @@ fn column_of(chosen: [Example]) -> Html {
 }
 
 // A printer may leave out the last 10 mm of the paper.
-const printable_width = pictures.page_width - 40
+const printable_width = layout.page_width - 40
 
 test "whatever the rules say, they stay above the dividing line and on the paper" {
   set_time_limit(120s)

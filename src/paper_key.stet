@@ -2,9 +2,9 @@
 import markup
 import ./choices { letter }
 import ./key
+import ./layout { at, heading, line_across, text }
 import ./levels { Level }
 import ./mixes { Mix }
-import ./pictures { at, heading, text }
 import ./questions { Question }
 import ./rules { Rule }
 
@@ -70,15 +70,15 @@ fn marking_list(mix: Mix, set: [Question]) -> Html {
     parts.push(heading(column.left, list_top - 6, 13, column.title))
   }
 
-  parts.push(pictures.rule_across(list_top))
+  parts.push(line_across(list_top))
 
   pitch = min(28, list_height / set.size)
   for i, question in set {
     bottom = list_top + (i + 1) * pitch
     parts.push(at(0, bottom - pitch / 2 + 4, marking_line(i + 1, mix.level_of(i + 1), question)))
 
-    // A rule under every fifth line guides the eye across the page.
-    if (i + 1) % 5 == 0 { parts.push(pictures.rule_across(bottom)) }
+    // A line under every fifth question guides the eye across the page.
+    if (i + 1) % 5 == 0 { parts.push(line_across(bottom)) }
   }
 
   parts.push(at(60, list_top + list_height + 38, scores(mix)))

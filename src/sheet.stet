@@ -1,7 +1,9 @@
 // The page that a student gets.
 import markup
 import ./choices { Choices, letter }
-import ./pictures { at, heading, page_width, panel_size, square_size, text }
+import ./layout { at, heading, line_across, page_width, text }
+import ./loose_page
+import ./pictures { panel_size, square_size }
 import ./rules { Visible }
 
 // This takes neither the answer nor the rules, so it can't give them away.
@@ -14,7 +16,7 @@ pub fn draw(name: Str, visible: Visible, offered: Choices) -> Text {
       140,
       pictures.square(visible.map(panel => pictures.panel(panel, :loose)) + [pictures.gap()]),
     ),
-    pictures.rule_across(680),
+    line_across(680),
   ]
 
   for choice, panel in offered.panels {
@@ -27,5 +29,5 @@ pub fn draw(name: Str, visible: Visible, offered: Choices) -> Text {
     )
   }
 
-  pictures.page("Question {name}", parts)
+  loose_page.svg_file("Question {name}", parts)
 }

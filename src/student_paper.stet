@@ -1,7 +1,8 @@
 // The pages of a paper that a student gets: an answer form, and then the questions.
 import markup
 import ./choices { Choices, letter }
-import ./pictures { at, centered_text, heading, scaled, text }
+import ./layout { at, centered_text, heading, line_across, scaled, text }
+import ./pictures
 import ./rules { Visible }
 
 // All that a student may see of a question. It has neither the answer nor the rules, so these pages
@@ -20,7 +21,7 @@ fn front_page(total: Int) -> Html {
   var parts: List<Html> = [
     heading(60, 76, 28, "Complete the pattern square"),
     text(60, 134, 16, "Name"),
-    pictures.rule_across(136, left: 112),
+    line_across(136, left: 112),
     text(
       60,
       176,
@@ -70,7 +71,7 @@ pub fn pages(puzzles: [Puzzle]) -> List<Html> {
     if i % 2 == 0 {
       all.push(at(60, 52, half))
     } else {
-      all[all.size - 1].add("{pictures.rule_across(582)}{at(60, 608, half)}")
+      all[all.size - 1].add("{line_across(582)}{at(60, 608, half)}")
     }
   }
 
