@@ -129,12 +129,25 @@ test "a run that's cut short, and then one at another level, never mix their fil
   })
 }
 
-test "a wrong command line exits with 2" with scenarios {
-  arguments = each("", "out -n 0", "out --seed -1", "out --shape overlay", "out --level extreme")
+// The command has to exit with 2, say why, point to the help and leave the disk as it was.
+fn expect_usage_error(arguments: Str, why: Str) {
   with_tool(() => {
     result = run_command(arguments)
-    expect result.exit_code == 2 and result.stdout == "" and result.stderr.contains("--help")
+    expect result.exit_code == 2 and result.stdout == ""
+    expect result.stderr.contains(why) and result.stderr.contains("--help")
+    scenarios.main_host().edit_disk(disk => { expect disk.files.keys() == ["plain"] })
   })
+}
+
+test "a wrong command line exits with 2, says why and saves nothing" with scenarios {
+  (arguments, why) = each(
+    ("", "FOLDER"),
+    ("out -n 0", "must be at least 1"),
+    ("out --seed -1", "can't be negative"),
+    ("out --shape overlay", "--shape has to be one of"),
+    ("out --level extreme", "--level has to be one of"),
+  )
+  expect_usage_error(arguments, why)
 }
 
 test "an option that's given twice exits with 2, is named and saves nothing" with scenarios {
@@ -150,12 +163,33 @@ test "an option that's given twice exits with 2, is named and saves nothing" wit
     ("-n 2 --questions 2", "--questions"),
     ("--questions 2 -n 3", "--questions"),
   )
-  with_tool(() => {
-    result = run_command("out {arguments}")
-    expect result.exit_code == 2 and result.stdout == ""
-    expect result.stderr.contains("{option} was given twice")
-    scenarios.main_host().edit_disk(disk => { expect disk.files.keys() == ["plain"] })
-  })
+  expect_usage_error("out {arguments}", "{option} was given twice")
+}
+
+test "a wrong --from exits with 2, says why and saves nothing" with scenarios {
+  (arguments, why) = each(
+    ("--seed 7 --from 1000001", "--from: must be from 1 to 1000000"),
+    ("--seed 7 --from 0", "--from: must be from 1 to 1000000"),
+    ("--seed 7 --from -1", "--from: must be from 1 to 1000000"),
+    ("--seed 7 --from 2.5", "--from has to be an integer"),
+    ("--from 21 -n 20", "--from needs --seed"),
+    ("--from 1", "--from needs --seed"),
+    ("--seed 7 --paper 5,10,5 --from 1", "--paper can't go with --from"),
+  )
+  expect_usage_error("out {arguments}", why)
+}
+
+test "a wrong --paper exits with 2, says why and saves nothing" with scenarios {
+  (arguments, why) = each(
+    ("20,20,21", "total 1 to 60"),
+    ("0,0,0", "total 1 to 60"),
+    ("5,10", "three whole numbers"),
+    ("-5,10,5", "three whole numbers"),
+    ("5,10,5 --level medium", "can't go with --level"),
+    ("5,10,5 -n 1", "can't go with -n"),
+    ("5,10,5 --questions 20", "can't go with -n"),
+  )
+  expect_usage_error("out --seed 7 --paper {arguments}", why)
 }
 
 test "a folder that can't be made exits with 1" with scenarios {
@@ -665,23 +699,6 @@ test "the warning comes first, even if the run is then refused" with scenarios {
   })
 }
 
-test "a wrong --from exits with 2, says why and saves nothing" with scenarios {
-  (arguments, why) = each(
-    ("--seed 7 --from 1000001", "--from: must be from 1 to 1000000"),
-    ("--seed 7 --from 0", "--from: must be from 1 to 1000000"),
-    ("--seed 7 --from -1", "--from: must be from 1 to 1000000"),
-    ("--seed 7 --from 2.5", "--from has to be an integer"),
-    ("--from 21 -n 20", "--from needs --seed"),
-    ("--from 1", "--from needs --seed"),
-    ("--seed 7 --paper 5,10,5 --from 1", "--paper can't go with --from"),
-  )
-  with_tool(() => {
-    result = run_command("out {arguments}")
-    expect result.exit_code == 2 and result.stdout == "" and result.stderr.contains(why)
-    scenarios.main_host().edit_disk(disk => { expect disk.files.keys() == ["plain"] })
-  })
-}
-
 test "two runs whose questions overlap act as if one ran after the other" with scenarios {
   second = "out --seed 5 --from 3 --level {each("easy", "hard")}"
   with_tool(() => check_concurrent("out --seed 5 --from 2 -n 2 --level easy", second))
@@ -759,23 +776,6 @@ test "a paper's missing file is restored, but only by the same options" with sce
     expect read_file("out/{lost}") is none
     expect run_command("out {mock_test}") == mock_is_saved()
     expect mock_in("out") == before
-  })
-}
-
-test "a wrong --paper exits with 2, says why and saves nothing" with scenarios {
-  (arguments, why) = each(
-    ("20,20,21", "total 1 to 60"),
-    ("0,0,0", "total 1 to 60"),
-    ("5,10", "three whole numbers"),
-    ("-5,10,5", "three whole numbers"),
-    ("5,10,5 --level medium", "can't go with --level"),
-    ("5,10,5 -n 1", "can't go with -n"),
-    ("5,10,5 --questions 20", "can't go with -n"),
-  )
-  with_tool(() => {
-    result = run_command("out --seed 7 --paper {arguments}")
-    expect result.exit_code == 2 and result.stdout == "" and result.stderr.contains(why)
-    expect mock_in("out") == (none, none)
   })
 }
 
