@@ -1,19 +1,27 @@
 // These tests run the real main on a simulated machine.
-import crc
 import server/scenarios { CommandResult, check_concurrent, read_file, remove_file, run_command }
-import ./rules { Visible }
-import ./sets { set_of, three_increases }
-import ./squares { square }
-import ./sheet
 
-fn with_tool(scene: fn()) {
+pub fn with_tool(scene: fn()) {
   scenarios.run(main, autostart: false, files: [("plain", "text")], scene)
 }
 
-fn saved(path: Str) -> Text { read_file(path) else panic("the file wasn't saved") }
+pub fn saved(path: Str) -> Text { read_file(path) else panic("the file wasn't saved") }
+
+fn sheet_and_key(folder: Str, name: Str) -> (Text?, Text?) {
+  (read_file("{folder}/{name}-question.svg"), read_file("{folder}/{name}-key.svg"))
+}
+
+// Runs the command, and returns the answer letters that it prints.
+pub fn letters(arguments: Str) -> Text {
+  result = run_command(arguments)
+  expect result.exit_code == 0
+  result.stdout.lines().map(line => line.last_bytes(1)).join("")
+}
+
+pub const increases = "--shape increase --count increase --shading increase"
 
 const advice = "Check the level and the named rules."
-const taken = "is already there, and differs. {advice} Another folder is only for a new set.\n"
+pub const taken = "is already there, and differs. {advice} Another folder is only for a new set.\n"
 
 test "each question is saved beside its key, and its answer is printed" with scenarios {
   with_tool(() => {
@@ -199,30 +207,6 @@ test "a folder that can't be made exits with 1" with scenarios {
   })
 }
 
-// Runs the command, and returns the answer letters that it prints.
-fn letters(arguments: Str) -> Text {
-  result = run_command(arguments)
-  expect result.exit_code == 0
-  result.stdout.lines().map(line => line.last_bytes(1)).join("")
-}
-
-test "medium with no named rule keeps the letters that tutors already have" with scenarios {
-  level = each("", "--level medium")
-  with_tool(() => {
-    expect run_command("out -n 5 --seed 7")
-      == CommandResult { stdout: "7-001 D\n7-002 C\n7-003 B\n7-004 D\n7-005 C\n" }
-    expect letters("out -n 20 --seed 7 {level}") == "DCBDCAHBGBEAACGGHFEA"
-
-    refusal = CommandResult { exit_code: 1, stderr: "pattern-square: 7-001-question.svg {taken}" }
-    expect run_command("out -n 20 --seed 7 --level easy") == refusal
-    expect run_command("out --seed 7 --count turn") == refusal
-
-    expect letters("out -n 4 --seed 12 {level}") == "HEBF"
-    expect run_command("out -n 1 --seed 9223372036854775807 {level}")
-      == CommandResult { stdout: "9223372036854775807-001 D\n" }
-  })
-}
-
 // By chance, 12 or more of 20 letters agree about once in a million times.
 test "one seed gives other answers at another level, or with another rule" with scenarios {
   seed = each(7, 12)
@@ -238,308 +222,6 @@ test "one seed gives other answers at another level, or with another rule" with 
     answers = letters("other -n 20 --seed {seed} {other}")
     expect List.filled_by(20, i => known[i] == answers[i]).count(agrees => agrees) < 12
   })
-}
-
-test "other requests keep their letters too, from one version to the next" with scenarios {
-  with_tool(() => {
-    expect letters("a -n 10 --seed 7 --level easy") == "FEEBEACGBA"
-    expect letters("b -n 10 --seed 7 --shape increase --count sum --shading same") == "CCFHGBCCCA"
-  })
-}
-
-// A sheet that an earlier version saved, with its square and the CRC-32 of its file.
-data OldSheet { request: Request, seed: Int, number: Int, visible: Visible, checksum: u32 }
-
-fn OldSheet.name(self) -> Text { "{@seed}-{@number.zero_pad(3)}" }
-
-// The options that ask for just this question, if it names no rule but the count's.
-fn OldSheet.options(self) -> Text {
-  named = @request.named.count.map(pattern => "--count {pattern.name}") else ""
-  "--seed {@seed} --level {@request.level.name} --from {@number} {named}"
-}
-
-// Puts the sheet in the folder "out", and returns it. It's drawn with the choices that its question
-// has today, so the checksum also shows that they're the same, and in the same order.
-fn OldSheet.plant(self) -> Text {
-  name = @name()
-  svg = sheet.draw(name, @visible, set_of(@request, @seed, @number)[@number - 1].choices)
-  expect crc.crc32(0, svg) == @checksum
-  scenarios.write_file("out/{name}-question.svg", svg)
-  svg
-}
-
-const medium = Request { level: :medium }
-
-// Every row adds up to 14, which leads to B.
-const same_totals = OldSheet {
-  request: medium,
-  seed: 50,
-  number: 1,
-  visible: square(
-    [6, 5, 4, 5, 4, 3, 5, 4],
-    :count,
-    [2, 5, 7, 6, 1, 7, 4, 4],
-    [2, 1, 0, 3, 2, 1, 4, 3],
-  ),
-  checksum: 0x8eb47a8b,
-}
-
-// An overlay whose counts are 3 4 5, 2 3 4 and 4 4. A steady step for each row leads to H.
-const own_steps = OldSheet {
-  request: medium,
-  seed: 933,
-  number: 1,
-  visible: square(
-    [3, 4, 5, 4, 5, 6, 3, 4],
-    :places,
-    [140, 198, 206, 33, 69, 101, 150, 178],
-    [2, 3, 4, 1, 2, 3, 0, 1],
-  ),
-  checksum: 0xf9ec17a4,
-}
-
-// An overlay whose counts are 2 2 3, 3 3 4 and 3 3. Going up by 0 and then by 1 leads to H.
-const same_steps = OldSheet {
-  request: medium,
-  seed: 1022,
-  number: 1,
-  visible: square(
-    [5, 4, 3, 6, 5, 4, 5, 4],
-    :places,
-    [66, 192, 194, 140, 134, 142, 388, 70],
-    [4, 1, 2, 2, 4, 1, 1, 2],
-  ),
-  checksum: 0x696b0c5b,
-}
-
-// Every column adds up to 12, which leads to the choices with 5 figures.
-const same_column_totals = OldSheet {
-  request: Request { level: :hard },
-  seed: 90,
-  number: 1,
-  visible: square(
-    [5, 6, 10, 6, 10, 5, 10, 5],
-    :count,
-    [6, 6, 5, 5, 2, 2, 1, 4],
-    [1, 0, 2, 2, 1, 3, 3, 2],
-  ),
-  checksum: 0xc2a02108,
-}
-
-// The counts are 2 5 7, 2 1 3 and 3 6. In each row, the second plus two leads to C.
-const second_plus_two = OldSheet {
-  request: medium,
-  seed: 7,
-  number: 1,
-  visible: square(
-    [4, 5, 6, 3, 4, 5, 3, 4],
-    :count,
-    [2, 5, 7, 2, 1, 3, 3, 6],
-    [1, 2, 3, 2, 3, 4, 0, 1],
-  ),
-  checksum: 0x511b38c1,
-}
-
-// In each column, the first count plus one leads to the choices with 4 figures.
-const first_plus_one = OldSheet {
-  request: medium,
-  seed: 7,
-  number: 409,
-  visible: square(
-    [5, 4, 3, 6, 5, 4, 5, 4],
-    :count,
-    [1, 2, 3, 5, 4, 9, 2, 3],
-    [0, 1, 2, 1, 2, 3, 2, 3],
-  ),
-  checksum: 0x831ed5c3,
-}
-
-const hard_turns = Request { level: :hard, named: NamedRules { count: :turn } }
-
-// In each row, mirroring the first arrangement from left to right leads to E.
-const first_mirrored = OldSheet {
-  request: hard_turns,
-  seed: 87,
-  number: 18,
-  visible: square(
-    [0, 4, 12, 4, 12, 0, 12, 0],
-    :places,
-    [292, 448, 73, 227, 173, 398, 147, 60],
-    [2, 3, 4, 1, 2, 3, 0, 1],
-  ),
-  checksum: 0x34ac9d7c,
-}
-
-// In each column, mirroring the second from top to bottom leads to a wrong choice.
-const second_mirrored = OldSheet {
-  request: hard_turns,
-  seed: 87,
-  number: 330,
-  visible: square(
-    [5, 4, 3, 6, 5, 4, 5, 4],
-    :places,
-    [416, 228, 93, 200, 393, 279, 11, 78],
-    [1, 4, 0, 0, 1, 4, 4, 0],
-  ),
-  checksum: 0xd7245d42,
-}
-
-test "a question with a second answer gets another square, and its old sheet is refused"
-    with scenarios {
-  (before, answer) = each(
-    (same_totals, "G"),
-    (own_steps, "C"),
-    (same_steps, "D"),
-    (same_column_totals, "F"),
-    (second_plus_two, "D"),
-    (first_plus_one, "B"),
-    (first_mirrored, "D"),
-    (second_mirrored, "H"),
-  )
-  options = before.options()
-  name = before.name()
-  with_tool(() => {
-    svg = before.plant()
-    expect run_command("out {options}")
-      == CommandResult { exit_code: 1, stderr: "pattern-square: {name}-question.svg {taken}" }
-    expect saved("out/{name}-question.svg") == svg and read_file("out/{name}-key.svg") is none
-    expect run_command("new {options}") == CommandResult { stdout: "{name} {answer}\n" }
-  })
-}
-
-test "the questions after one with a second answer keep their letters" with scenarios {
-  with_tool(() => {
-    expect run_command("out -n 3 --seed 50")
-      == CommandResult { stdout: "50-001 G\n50-002 B\n50-003 E\n" }
-  })
-}
-
-test "a square stays if another reading of its counts leads to no choice" with scenarios {
-  // A steady step for each row would end in 5, but the choices have 4 and 6.
-  before = OldSheet {
-    request: medium,
-    seed: 7,
-    number: 3,
-    visible: square(
-      [5, 4, 3, 5, 4, 3, 6, 5],
-      :count,
-      [1, 2, 3, 2, 4, 6, 1, 3],
-      [4, 0, 1, 0, 1, 4, 1, 4],
-    ),
-    checksum: 0xb7ce4f06,
-  }
-
-  with_tool(() => {
-    _ = before.plant()
-    expect run_command("out -n 3 --seed 7")
-      == CommandResult { stdout: "7-001 D\n7-002 C\n7-003 B\n" }
-  })
-}
-
-test "a square stays unless a reading that's tried on it leads to a wrong choice" with scenarios {
-  // Both whole rows end in a hexagon, which isn't checked.
-  same_ends = OldSheet {
-    request: medium,
-    seed: 7,
-    number: 5,
-    visible: square(
-      [4, 5, 6, 4, 5, 6, 3, 4],
-      :count,
-      [3, 2, 5, 4, 3, 7, 4, 1],
-      [2, 2, 2, 3, 3, 3, 1, 1],
-    ),
-    checksum: 0x8b12dd4a,
-  }
-
-  // The second count plus one leads to a wrong choice, but the rule is about places.
-  overlay = OldSheet {
-    request: medium,
-    seed: 7,
-    number: 110,
-    visible: square(
-      [6, 5, 4, 5, 4, 3, 5, 4],
-      :places,
-      [66, 80, 82, 50, 86, 118, 38, 10],
-      [4, 3, 2, 2, 1, 0, 3, 2],
-    ),
-    checksum: 0xd99bd3a3,
-  }
-
-  // The second count plus two leads to the answer.
-  increase = OldSheet {
-    request: medium,
-    seed: 7,
-    number: 408,
-    visible: square(
-      [5, 4, 3, 4, 3, 5, 3, 5],
-      :count,
-      [5, 7, 9, 2, 4, 6, 3, 5],
-      [2, 2, 2, 1, 1, 1, 4, 4],
-    ),
-    checksum: 0x327726cc,
-  }
-
-  // No mirror leads to a wrong choice.
-  turn = OldSheet {
-    request: hard_turns,
-    seed: 87,
-    number: 329,
-    visible: square(
-      [4, 10, 12, 10, 12, 4, 12, 4],
-      :places,
-      [295, 484, 457, 310, 496, 217, 25, 22],
-      [0, 1, 2, 1, 2, 3, 2, 3],
-    ),
-    checksum: 0x1f770aca,
-  }
-
-  (before, answer) = each((same_ends, "C"), (overlay, "C"), (increase, "A"), (turn, "H"))
-  with_tool(() => {
-    _ = before.plant()
-    expect letters("out {before.options()}") == answer
-  })
-}
-
-const increases = "--shape increase --count increase --shading increase"
-
-// With three increases and seed 2445, questions 2 and 3 both had this square.
-fn repeated_sheet(number: Int, checksum: u32) -> OldSheet {
-  OldSheet {
-    request: three_increases,
-    seed: 2445,
-    number,
-    visible: square(
-      [4, 5, 6, 4, 5, 6, 3, 4],
-      :count,
-      [7, 8, 9, 4, 5, 6, 2, 3],
-      [1, 2, 3, 0, 1, 2, 2, 3],
-    ),
-    checksum,
-  }
-}
-
-test "the earlier of two questions with one square keeps it, and no letter changes" with scenarios {
-  with_tool(() => {
-    _ = repeated_sheet(2, 0x6a8285d3).plant()
-    expect letters("out -n 6 --seed 2445 {increases}") == "ADGHHH"
-  })
-}
-
-test "the later of them gets another square, and its old sheet is refused" with scenarios {
-  with_tool(() => {
-    svg = repeated_sheet(3, 0x4fbdfcc9).plant()
-    expect run_command("out -n 3 --seed 2445 {increases}") == CommandResult {
-      exit_code: 1,
-      stdout: "2445-001 A\n2445-002 D\n",
-      stderr: "pattern-square: 2445-003-question.svg {taken}",
-    }
-
-    expect saved("out/2445-003-question.svg") == svg and read_file("out/2445-003-key.svg") is none
-  })
-}
-
-fn sheet_and_key(folder: Str, name: Str) -> (Text?, Text?) {
-  (read_file("{folder}/{name}-question.svg"), read_file("{folder}/{name}-key.svg"))
 }
 
 test "--from starts at that question of the set" with scenarios {
