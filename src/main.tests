@@ -7,7 +7,7 @@ pub fn with_tool(scene: fn()) {
 
 pub fn saved(path: Str) -> Text { read_file(path) else panic("the file wasn't saved") }
 
-fn sheet_and_key(folder: Str, name: Str) -> (Text?, Text?) {
+pub fn sheet_and_key(folder: Str, name: Str) -> (Text?, Text?) {
   (read_file("{folder}/{name}-question.svg"), read_file("{folder}/{name}-key.svg"))
 }
 
@@ -20,7 +20,7 @@ pub fn letters(arguments: Str) -> Text {
 
 pub const increases = "--shape increase --count increase --shading increase"
 
-const advice = "Check the level and the named rules."
+pub const advice = "Check the level and the named rules."
 pub const taken = "is already there, and differs. {advice} Another folder is only for a new set.\n"
 
 test "each question is saved beside its key, and its answer is printed" with scenarios {
@@ -222,168 +222,6 @@ test "one seed gives other answers at another level, or with another rule" with 
     answers = letters("other -n 20 --seed {seed} {other}")
     expect List.filled_by(20, i => known[i] == answers[i]).count(agrees => agrees) < 12
   })
-}
-
-test "--from starts at that question of the set" with scenarios {
-  (arguments, stdout) = each(
-    ("--seed 7 --from 4 -n 3", "7-004 D\n7-005 C\n7-006 A\n"),
-    ("--seed 7 -n 6", "7-001 D\n7-002 C\n7-003 B\n7-004 D\n7-005 C\n7-006 A\n"),
-    ("--seed 7 --from 021", "7-021 A\n"),
-    ("--seed 12 --level hard --count overlay --from 42", "12-042 A\n"),
-    ("--seed 7 --from 1000000 -n 2", "7-1000000 H\n7-1000001 A\n"),
-  )
-  with_tool(() => {
-    expect run_command("out {arguments}") == CommandResult { stdout }
-  })
-}
-
-test "--from saves just the files that were asked for, as a run from 1 makes them" with scenarios {
-  set_time_limit(120s)
-  (seed, options, first, last) = each(
-    (7, "", 1, 3),
-    (7, "--level easy", 21, 23),
-    (12, "--level hard --count overlay", 42, 42),
-    (2445, increases, 3, 3),    // Its original square is question 2's.
-    (49, increases, 91, 126),   // Question 91's next square would be question 126's.
-    (49, increases, 198, 230),  // Squares may repeat from question 201 on.
-    (49, increases, 201, 230),
-  )
-  with_tool(() => {
-    whole = run_command("whole --seed {seed} {options} -n {last}").stdout.lines()
-    expect run_command("part --seed {seed} {options} --from {first} -n {last - first + 1}")
-      == CommandResult { stdout: "{whole[first - 1..].join("\n")}\n" }
-    for number in 1..=last + 1 {
-      name = "{seed}-{number.zero_pad(3)}"
-      expect sheet_and_key("part", name)
-        == if number < first { (none, none) } else { sheet_and_key("whole", name) }
-    }
-  })
-}
-
-test "a lost key is made again by itself, even if its question has another square" with scenarios {
-  with_tool(() => {
-    expect letters("out -n 6 --seed 2445 {increases}") == "ADGHHH"
-    before = sheet_and_key("out", "2445-003")
-    remove_file("out/2445-003-key.svg")
-    expect run_command("out --from 3 --seed 2445 {increases}")
-      == CommandResult { stdout: "2445-003 G\n" }
-    expect sheet_and_key("out", "2445-003") == before
-  })
-}
-
-test "--from leaves earlier files alone, and stops at a wanted one that differs" with scenarios {
-  count = each(3, Int.max_value())
-  notes = "my own notes\n"
-  with_tool(() => {
-    scenarios.write_file("out/7-020-key.svg", notes)
-    scenarios.write_file("out/7-023-key.svg", notes)
-    expect run_command("out --seed 7 --from 21 -n {count}") == CommandResult {
-      exit_code: 1,
-      stdout: "7-021 A\n7-022 A\n",
-      stderr: "pattern-square: 7-023-key.svg {taken}",
-    }
-
-    expect sheet_and_key("out", "7-020") == (none, notes)
-    expect sheet_and_key("out", "7-023") == (none, notes)
-    expect sheet_and_key("out", "7-024") == (none, none)
-  })
-}
-
-test "a lost key isn't made again without its level, and the refusal says to check that"
-    with scenarios {
-  with_tool(() => {
-    expect letters("out --seed 7 --level hard --from 21") == "F"
-    remove_file("out/7-021-key.svg")
-    expect run_command("out --seed 7 --from 21")
-      == CommandResult { exit_code: 1, stderr: "pattern-square: 7-021-question.svg {taken}" }
-  })
-}
-
-fn warning(name: Str) -> Text {
-  "pattern-square: warning: {name}-question.svg may be from another set. {advice}\n"
-}
-
-test "carrying on a set without its level gives one warning" with scenarios {
-  with_tool(() => {
-    expect run_command("out --seed 7 --level hard -n 20").exit_code == 0
-    expect run_command("out --seed 7 --from 21 -n 2")
-      == CommandResult { stdout: "7-021 A\n7-022 A\n", stderr: warning("7-020") }
-  })
-}
-
-// Carries on seed 49's set in "out", and returns any warning. In all else, the run has to do just
-// what it does in an empty folder.
-fn carry_on(options: Str, first: Int) -> Text {
-  alone = run_command("empty --seed 49 {options} --from {first}")
-  result = run_command("out --seed 49 {options} --from {first}")
-  expect alone.exit_code == 0 and alone == CommandResult { ..result, stderr: "" }
-
-  name = "49-{first.zero_pad(3)}"
-  expect sheet_and_key("out", name) == sheet_and_key("empty", name)
-  result.stderr
-}
-
-fn each_set() -> Str {
-  each("", "--level hard", "--shape same", "--count sum", "--shading same", increases)
-}
-
-test "a run warns just if the sheet before it was made with other options" with scenarios {
-  set_time_limit(120s)
-  (before, now) = (each_set(), each_set())
-  number = each(1, 91, 200, 201, 999_999)  // With three increases, 91 loses its original square.
-  name = "49-{number.zero_pad(3)}"
-  with_tool(() => {
-    expect run_command("out --seed 49 {before} --from {number}").exit_code == 0
-    files = sheet_and_key("out", name)
-    expect carry_on(now, number + 1) == if now == before { "" } else { warning(name) }
-    expect sheet_and_key("out", name) == files
-  })
-}
-
-test "any change to the sheet before gives the warning" with scenarios {
-  with_tool(() => {
-    expect run_command("out --seed 49").exit_code == 0
-    svg = saved("out/49-001-question.svg")
-    changed: Text = each("", svg.first_bytes(svg.size - 1), svg + "\n", svg.replace("?", "!"))
-    scenarios.write_file("out/49-001-question.svg", changed)
-    expect carry_on("", 2) == warning("49-001")
-  })
-}
-
-test "no other file gives the warning" with scenarios {
-  (first, file) = each(
-    (21, "49-019-question.svg"),
-    (21, "49-020-key.svg"),
-    (21, "48-020-question.svg"),
-    (1, "49-000-question.svg"),
-  )
-  with_tool(() => {
-    scenarios.write_file("out/{file}", "my own notes\n")
-    expect carry_on("", first) == ""
-  })
-}
-
-test "a sheet that can't be read gives no warning" with scenarios {
-  with_tool(() => {
-    expect run_command("out --seed 49 --level hard").exit_code == 0
-    scenarios.main_host().edit_disk(disk => { disk.denied = ["out/49-001-question.svg"] })
-    expect carry_on("", 2) == ""
-  })
-}
-
-test "the warning comes first, even if the run is then refused" with scenarios {
-  with_tool(() => {
-    expect run_command("out --seed 7 --level hard -n 2").exit_code == 0
-    expect run_command("out --seed 7 --from 2") == CommandResult {
-      exit_code: 1,
-      stderr: "{warning("7-001")}pattern-square: 7-002-question.svg {taken}",
-    }
-  })
-}
-
-test "two runs whose questions overlap act as if one ran after the other" with scenarios {
-  second = "out --seed 5 --from 3 --level {each("easy", "hard")}"
-  with_tool(() => check_concurrent("out --seed 5 --from 2 -n 2 --level easy", second))
 }
 
 const mock_test = "--paper 5,10,5 --seed 7"
