@@ -1,9 +1,13 @@
 // How well a student can do by a trick, without working out the rules. Chance is 12.5%.
+import random
+import ./choices { letter }
 import ./levels { Request }
+import ./maker { Plan }
 import ./named_rules { NamedRules }
 import ./panels { Feature, Panel }
+import ./plans { plan }
 import ./questions { Question }
-import ./rules { Visible }
+import ./rules { Pattern, Visible }
 import ./sets { set_of, three_increases }
 
 type Trick =
@@ -55,4 +59,46 @@ test "each trick is right as often as README.md says" {
   for i, trick in Trick.all {
     expect (percent_right(trick, set) - F64(percents[i])).abs() < 3.0
   }
+}
+
+fn questions_for(rules: Plan, count: Size) -> List<Question> {
+  var rng = random.new(7)
+  List.filled_by(count, _ => maker.start(edit rng, rules).finish())
+}
+
+test "picking the rarest features, or crossing out new ones, is wrong two times in three" {
+  rules = plan(each(Pattern.same, :one_of_each), :increase, each(Pattern.same, :one_of_each), :rows)
+  set = questions_for(rules, 500)
+  expect percent_right(:rarest, set) < 33.0
+  expect percent_right(:nothing_new, set) < 33.0
+}
+
+// A guesser who never looks at the square should be right one time in eight, which is 500 of 4,000
+// with a standard deviation of 21.
+test "guessing from the choices alone does no better than chance" {
+  rules = plan(:increase, each(Pattern.increase, :sum, :difference, :overlay), :decrease, :rows)
+  var by_letter = [0; 8], by_rank = [0; 8]
+  for question in questions_for(rules, 4000) {
+    by_letter[question.answer] += 1
+
+    // This covers "most figures, most corners and darkest", and each of its opposites.
+    ranked = question.choices.panels.sorted_by(
+      panel => (panel.value(:count), panel.places, panel.shape.corners, panel.shading.darkness)
+    )
+    by_rank[ranked.find(question.missing_panel()) else panic("it's a choice")] += 1
+  }
+
+  expect by_letter.all(wins => 400 <= wins <= 600)
+  expect by_rank.all(wins => 400 <= wins <= 600)
+}
+
+test "a question whose first square gives its places away gets another, and keeps its letter" {
+  question = set_of(Request { level: :medium }, 4711, 1887)[1886]
+  scores = question.choices.panels.map(
+    choice => question.visible.count(seen => seen.shape == choice.shape)
+      + question.visible.count(seen => seen.places == choice.places)
+      + question.visible.count(seen => seen.shading == choice.shading)
+  )
+  expect letter(question.answer) == "G"
+  expect scores.count(score => score >= scores[question.answer]) > 1
 }

@@ -1,8 +1,9 @@
 import random
 import ./maker
 import ./panels { Feature, Value }
+import ./plans { askable_rules }
 import ./rules { Direction, Pattern }
-import ./squares { askable_rules, white_circles, with_values }
+import ./squares { white_circles, with_values }
 import ./tracks
 
 fn sample(seed: Int) -> Question {

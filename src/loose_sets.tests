@@ -1,4 +1,4 @@
-import ./choices { ChoiceIndex, letter }
+import ./choices { ChoiceIndex }
 import ./levels { Level }
 import ./named_rules { BasicPattern, NamedRules }
 import ./rules { Pattern }
@@ -75,17 +75,6 @@ test "one set's keys don't help with another, even with the letters swapped or m
     expect best_score(known[shift..], wanted) < 50
     expect best_score(wanted[shift..], known) < 50
   }
-}
-
-test "a question whose first square gives its places away gets another, and keeps its letter" {
-  question = set_of(Request { level: :medium }, 4711, 1887)[1886]
-  scores = question.choices.panels.map(
-    choice => question.visible.count(seen => seen.shape == choice.shape)
-      + question.visible.count(seen => seen.places == choice.places)
-      + question.visible.count(seen => seen.shading == choice.shading)
-  )
-  expect letter(question.answer) == "G"
-  expect scores.count(score => score >= scores[question.answer]) > 1
 }
 
 fn different_squares(set: [Question]) -> Int { Set.of(set.map(question => question.visible)).size }

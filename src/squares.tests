@@ -29,17 +29,6 @@ pub fn square(
   visible
 }
 
-// Every rule that a question can give to a feature.
-pub fn askable_rules(feature: Feature) -> List<Rule> {
-  patterns: List<Pattern> = match feature {
-    :shape | :shading => [:same, :one_of_each, :increase, :decrease]
-    :count => [:same, :one_of_each, :increase, :decrease, :sum, :difference]
-    :places => [:overlay, :cancel, :common, :erase, :turn]
-  }
-
-  patterns.flat_map(pattern => Direction.all.map(direction => Rule { feature, pattern, direction }))
-}
-
 // Whether something works ten times in no more than ten times `odds` tries.
 pub fn is_at_least_one_in(odds: Int, works: fn() -> Bool) -> Bool {
   var wins = 0
