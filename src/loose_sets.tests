@@ -1,3 +1,4 @@
+import ./chance { agreements }
 import ./choices { ChoiceIndex }
 import ./levels { Level }
 import ./named_rules { BasicPattern, NamedRules }
@@ -35,22 +36,9 @@ test "of all the requests, no two share their answers, and they agree one time i
   sets = all_requests().map(request => answers(request, 7, 32))
   expect sets.size == 3 * 5 * 12 * 5
 
-  var pairs = 0, total = 0, most = 0
-  for i, one in sets {
-    for other in sets[..i] {
-      var agreed = 0
-      for at in 0..32 {
-        if one[at] == other[at] { agreed += 1 }
-      }
-
-      pairs += 1
-      total += agreed
-      most = max(most, agreed)
-    }
-  }
-
-  expect most < 20
-  expect 0.12 < F64(total) / F64(32 * pairs) < 0.13
+  by_pair = agreements(sets)
+  expect by_pair.all(agreed => agreed < 20)
+  expect 0.12 < F64(by_pair.sum()) / F64(32 * by_pair.size) < 0.13
 }
 
 // How many a student gets right who knows the best way to turn one set's letters into the other's.

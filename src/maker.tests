@@ -1,8 +1,9 @@
 import random
+import ./chance { is_at_least_one_in }
 import ./panels { Feature }
 import ./plans { askable_rules, plan }
 import ./rules { Direction, Pattern, applies }
-import ./squares { is_at_least_one_in, with_values }
+import ./squares { with_values }
 
 fn simple_pattern() -> Pattern { each(Pattern.same, :one_of_each, :increase, :decrease) }
 

@@ -1,3 +1,4 @@
+import ./chance { agreements }
 import ./choices { ChoiceIndex }
 import ./named_rules { BasicPattern }
 import ./sets { set_of, three_increases }
@@ -82,17 +83,11 @@ test "a paper's letters agree only by chance with another paper's, or a loose se
     others.push(Paper { ..base, named: NamedRules { shading: pattern } })
   }
 
-  sets = others.map(paper => answers(paper.questions()))
-    + Level.all.map(level => answers(set_of(Request { level }, 7, 60)))
-  var agreements = List<Int>()
-  for i, one in sets {
-    for other in sets[..i] {
-      agreements.push(List.filled_by(59, at => one[at] == other[at]).count(agrees => agrees))
-    }
-  }
-
-  expect agreements.all(agreed => agreed < 26)
-  expect 0.115 < F64(agreements.sum()) / F64(59 * agreements.size) < 0.135
+  sets = others.map(paper => answers(paper.questions()[..59]))
+    + Level.all.map(level => answers(set_of(Request { level }, 7, 59)))
+  by_pair = agreements(sets)
+  expect by_pair.all(agreed => agreed < 26)
+  expect 0.115 < F64(by_pair.sum()) / F64(59 * by_pair.size) < 0.135
 }
 
 // Each letter should come 750 times in 6,000, with a standard deviation of 26.

@@ -28,14 +28,3 @@ pub fn square(
 
   visible
 }
-
-// Whether something works ten times in no more than ten times `odds` tries.
-pub fn is_at_least_one_in(odds: Int, works: fn() -> Bool) -> Bool {
-  var wins = 0
-  for _ in 0..10 * odds {
-    if works() { wins += 1 }
-    if wins == 10 { return true }
-  }
-
-  false
-}

@@ -1,6 +1,7 @@
+import ./chance { is_at_least_one_in }
 import ./plans { askable_rules }
 import ./rules { Direction, Pattern }
-import ./squares { is_at_least_one_in, with_values }
+import ./squares { with_values }
 
 fn expect_leads_to(edit rng: Rng, rule: Rule, end: Value, to_show: Value?) -> [Value; 8] {
   values = invent(edit rng, rule, end, to_show)

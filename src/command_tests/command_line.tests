@@ -1,5 +1,6 @@
 // What the options do, and which command lines are refused.
 import server/scenarios { CommandResult, read_file, run_command }
+import ../chance { agreement }
 import ../main { letters, saved, with_tool }
 
 test "each question is saved beside its key, and its answer is printed" with scenarios {
@@ -55,7 +56,7 @@ test "one seed gives other answers at another level, or with another rule" with 
   with_tool(() => {
     known = letters("one -n 20 --seed {seed} {one}")
     answers = letters("other -n 20 --seed {seed} {other}")
-    expect List.filled_by(20, i => known[i] == answers[i]).count(agrees => agrees) < 12
+    expect known.size == 20 and agreement(known.bytes, answers.bytes) < 12
   })
 }
 
