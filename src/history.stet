@@ -5,8 +5,8 @@
 // check would be simpler, but would give some questions other squares, whose old keys couldn't then
 // be made again. No stage changes a question's choices, rules or letter.
 //
-// 1. The ORIGINAL square is the first sound one that `maker.start` finds. The earliest loose sheets
-//    had these, with no reading tried and no regard for repeats.
+// 1. The ORIGINAL square is the one that `maker.start` finds, with no reading tried and no regard
+//    for repeats. Loose sheets were handed out with these.
 // 2. The INTERIM square is the original, unless that repeats an earlier question's interim square
 //    or fails one of `interim_readings`. A loose set's replacement spares the later questions'
 //    originals, which were already out. Papers began at this stage, so theirs doesn't.
@@ -75,6 +75,15 @@ fn interims(originals: [Search], handed_out: HandedOut) -> List<Search> {
   claim result.size == originals.size
   claim every i, search in result { originals[i].is_same_question(search) }
   claim every i in 0..result.size, j in 0..i { result[i].draft.visible != result[j].draft.visible }
+
+  // Where originals were handed out, no replacement is one that a later question could keep.
+  claim every i in 0..result.size, later in i + 1..result.size {
+    if handed_out == :originals
+        and result[i].draft.visible != originals[i].draft.visible
+        and originals[later].draft.withstands(interim_readings) {
+      result[i].draft.visible != originals[later].draft.visible
+    }
+  }
 
   // Each comes from its own original, and is given just the squares before it.
   claim every i, search in result {

@@ -53,6 +53,7 @@ fn run(options: Options) {
   claim before loose_files.save(_, saved, first, count) {
     last LooseSet.new(asked, from_seed) returned made
       and saved == made
+      and options.paper is none
       and (options.seed is none or options.seed == from_seed)
       and (asked.level, asked.named) == (options.level else :medium, options.named)
       and (first, count) == (options.from else 1, options.questions else 1)

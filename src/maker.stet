@@ -98,7 +98,7 @@ fn lead_to(
 }
 
 // The choices come first, then the answer is drawn from them by lot, and only then is a square made
-// to lead to it. So nothing about the choices says which is right. No reading is heeded yet.
+// to lead to it. So nothing about the choices says which is right.
 pub fn start(edit rng: Rng, plan: Plan) -> Search {
   claim terminates
   claim result.draft.rules == plan
@@ -109,6 +109,9 @@ pub fn start(edit rng: Rng, plan: Plan) -> Search {
     and last lead_to(_, _, _, drawn, _, _) returned _
     and result.draft.choices.panels == offered.panels
     and result.draft.answer == drawn
+
+  // It passes over no sound square for a reading's sake, or as a repeat.
+  claim before lead_to(_, _, _, _, heeded, taken) { heeded.is_empty() and taken.is_empty() }
 
   dealt = deal_choices(edit rng, plan)
   answer = rng.below(8)
