@@ -55,11 +55,20 @@ A paper is a set of its own, so all of these hold for it too.
   rule, three break two and one breaks all three.
 - A wrong count is within two of the right one. A wrong arrangement adds, drops or moves one figure.
 - When shape and shading are both one of each, a shape doesn't always have the same shading.
-- `--from 1` is refused without `--seed` or with `--paper`, as any other `--from` is.
-- `--from 021` is question 21, as it's written in a sheet's name.
-- The warning about another set compares bytes, so an edited sheet gets it too.
+- An option that's given twice is refused, even with the same value. `-n` and `--questions` are one
+  option.
+- `--from 1` is refused without `--seed` or with `--paper`, as any other `--from` is. `--from 021` is
+  question 21, as it's written in a sheet's name. `-n` may carry on past question 1000000.
+- The warning about another set comes first, on standard error. It compares bytes, so an edited sheet
+  gets it too. No other earlier file counts, and a sheet that can't be read gives no warning.
 - A sheet that's a link to outside the folder can't be read. Just before `--from`, it gets no
   warning, but Stet's runtime says on standard error that the link was denied.
 - `--paper`'s numbers are plain digits, with no sign or space. `05,10,5` is the paper `5,10,5`.
+- If either of a paper's names holds a different file, neither file is saved. Nothing is printed
+  until both are there.
+- A paper's files need no other file and no script. The student's panels are 30 mm wide, and nothing
+  comes within 10 mm of a page's edge.
+- The marking list gives each question's letter, level and rules, with "(columns)" after any that
+  runs down them.
 - The student's paper doesn't label a question with its level, since that would narrow its rules.
 - A paper's key frames the answer in black, where a loose key frames it in green.
