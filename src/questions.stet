@@ -112,7 +112,6 @@ fn Draft.is_misled_by(self, reading: Reading) -> Bool {
   for direction in Direction.all {
     value = reading.predict(direction, @visible) else continue
     if value != right and @choices.panels.any(panel => panel.value(reading.feature) == value) {
-      prove fits(reading, direction, @visible, value)
       return true
     }
   }
