@@ -57,10 +57,10 @@ A paper is a set of its own, so all of these hold for it too.
 - When shape and shading are both one of each, a shape doesn't always have the same shading.
 - An option that's given twice is refused, even with the same value. `-n` and `--questions` are one
   option.
-- `--from 1` is refused without `--seed` or with `--paper`, as any other `--from` is. `--from 021` is
-  question 21, as it's written in a sheet's name. `-n` may carry on past question 1000000.
-- The warning about another set comes first, on standard error. It compares bytes, so an edited sheet
-  gets it too. No other earlier file counts, and a sheet that can't be read gives no warning.
+- `--from 1` is refused without `--seed` or with `--paper`, as any other `--from` is. `--from 021`
+  is question 21, as it's written in a sheet's name. `-n` may carry on past question 1000000.
+- The warning about another set comes first, on standard error. It compares bytes, so an edited
+  sheet gets it too. No other earlier file counts, and a sheet that can't be read gives no warning.
 - A sheet that's a link to outside the folder can't be read. Just before `--from`, it gets no
   warning, but Stet's runtime says on standard error that the link was denied.
 - `--paper`'s numbers are plain digits, with no sign or space. `05,10,5` is the paper `5,10,5`.

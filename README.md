@@ -57,7 +57,8 @@ from 1 to 1000000.
 ## The rules
 The level chooses a rule for the shape, the count and the shading. To practice one rule, name it
 with `--shape`, `--count` or `--shading`, as in `--count overlay`, and every question will have it.
-Rules run along the rows, and on hard each may run down the columns instead.
+Rules run along the rows, and on hard each may run down the columns instead. The last five below
+are about the figures' *arrangement*, which is the places where they stand in a panel.
 
 | Rule | For | In each line of three panels | Count's levels |
 |-|-|-|-|
@@ -146,7 +147,7 @@ every question that has just those rules.
 **These are proved** for every seed and all options:
 - The eight choices all differ, and among them no choice has more common features than another.
 - A run that succeeds has saved just the questions that you asked for, with any rules that you
-  named. They depend only on the seed and options, and not on `-n` or `--from`.
+  named. The same seed and options give the same questions, whatever `-n` and `--from` are.
 - No square comes twice in a paper, or among a set's first 200 questions. A question that's given
   another square keeps its choices, rules and letter.
 - A student's page and its key are drawn from the same question, and the student's is drawn without
@@ -159,8 +160,8 @@ every question that has just those rules.
 - The pictures, the key's sentences and the marking list are right. A separate program solves 3,400
   questions and 27 papers from their pictures alone.
 - A key's text fits its page, and a paper prints properly in Chromium. No other browser was tried.
-- The command reads your options properly, finds a question each time, succeeds when nothing is in
-  its way, and gives the right warnings and exit codes, even on a failing disk or beside another run.
+- The command reads your options properly, always finds a question, and gives the right warnings and
+  exit codes. A failing disk, or two runs at once, leaves no question without its own key.
 - The lists of rules and readings are as described here, and a question is as hard as its level
   says. The proofs take those lists as given.
 - Guessing does as well as the table says, and one set's letters don't help with another's. NOTES.md
